@@ -1,0 +1,50 @@
+// relay --dispatchers HOST:PORT [--data FOLDER]
+//
+// Relays dispatchers' route changes to drivers' handhelds. README.md describes the messages.
+import cli
+import net
+import system
+import tasks
+import server/listener
+import server/saved_state
+import ./dispatchers
+import ./state { database }
+import ./wire
+
+// Relays route changes to delivery drivers.
+data Options {
+  dispatchers: net.Address,  // where dispatchers connect
+  data: cli.File?,           // the folder that holds the routes (data by default)
+}
+
+Options is cli.Cli { data as "--data FOLDER" }
+
+// Serves clients until a signal stops the relay.
+fn listen(
+  clients: Literal,
+  address: net.Address,
+  serve: concurrent fn(edit listener.Connection) fails listener.EndReason,
+) {
+  has_listened = listener.serve(
+    address.host,
+    address.port,
+    wire.options,
+    port => Console.line("listening for {clients} on {address.line_with_port(port)}"),
+    serve,
+    wire.send_goodbye,
+  )
+  if not has_listened { tasks.quit(1) }
+}
+
+// The exit code is 2 for a bad option, 3 if the data is in use, 4 if it's damaged, and 1 for any
+// other failure.
+fn main() {
+  system.private_file_modes()  // The routes hold customers' addresses.
+  options = cli.read<Options>("relay")
+  data: Path = options.data?.path() else "data"
+  with saved_state.Store = database.open_in(data) {
+    database.upkeep().run(() => {
+      listen("dispatchers", options.dispatchers, dispatchers.serve)
+    })
+  }
+}

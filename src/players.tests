@@ -1,0 +1,19 @@
+// Helpers with which scenes play the relay's clients.
+import server/scenarios { write_bytes }
+
+pub const ok = `{"type":"ok"}`
+
+pub const flags: List<Text> = ["--dispatchers", "127.0.0.1:8090"]
+
+// Sends a line on the named connection, and returns what arrives within a second.
+pub fn say(connection: Str, line: Str) -> Text {
+  write_bytes(connection, "{line}\n", 1s).bytes().utf8_lossy().trim()
+}
+
+pub fn add_request(driver: Str, stop: Str) -> Text {
+  "\{\"type\":\"add\",\"driver\":\"{driver}\",\"stop\":\"{stop}\",\"address\":\"{stop} St\"}"
+}
+
+pub fn add(driver: Str, stop: Str) { expect say("desk", add_request(driver, stop)) == ok }
+
+pub fn show(driver: Str) -> Text { say("desk", "\{\"type\":\"show\",\"driver\":\"{driver}\"}") }

@@ -1,0 +1,27 @@
+// What all connections have in common: each message is one line of JSON.
+import json { Json }
+import net
+import server/listener
+
+// The largest request fits, even if each of its characters is escaped.
+pub const max_line_size = 8192
+
+pub const options: listener.Options = listener.Options {
+  idle_timeout: forever,  // A client may only listen. TCP keepalive drops a dead one.
+  read_timeout: 1m,
+  shutdown_timeout: 4s,
+  files_per_connection: 0,
+}
+
+pub data Problem is Json { code: Text, message: Text }
+
+pub fn bad_message(reason: json.Error) -> Problem {
+  Problem { code: "bad_message", message: "{reason}" }
+}
+
+pub fn send<T: Json>(edit connection: listener.Connection, message: T) {
+  connection.send("{json.encode(message)}\n")
+}
+
+// A client needs no reason for the end of its connection, since it always just connects again.
+pub fn send_goodbye(_socket: net.Conn, _reason: listener.EndReason) {}
