@@ -6,8 +6,10 @@ import ./routes { Address, Name, Refusal, Stop }
 import ./state { change_route, database }
 import ./wire
 
-pub type Request = add(Add) | show(Show)
+pub type Request = add(Add) | move(Move) | cancel(Cancel) | show(Show)
 pub data Add { driver: Name, stop: Name, address: Address, before: Name? = none }
+pub data Move { driver: Name, stop: Name, before: Name? = none }
+pub data Cancel { driver: Name, stop: Name }
 pub data Show { driver: Name }
 
 pub Request is Json { tag = :member("type") }
@@ -55,6 +57,9 @@ fn carry_out(request: Request) -> Reply {
   match request {
     :add(Add { driver, stop, address, before }) =>
       change_route(driver, (route, _) => route.add(Stop { id: stop, address }, before))
+    :move(Move { driver, stop, before }) =>
+      change_route(driver, (route, _) => route.move(stop, before))
+    :cancel(Cancel { driver, stop }) => change_route(driver, (route, _) => route.cancel(stop))
     :show(Show { driver }) =>
       return :route(RouteReport { driver, stops: database.state().route(driver).stops })
   }

@@ -1,7 +1,8 @@
 // These tests run the real main on a simulated network, disk and clock, and play its clients.
+import json
 import tasks
 import server/scenarios { close, power_loss, set_disk_fault, start, write_bytes }
-import ./players { add, add_request, ok, say, show }
+import ./players { add, add_request, cancel, cancel_request, ok, say, show }
 
 fn with_relay(scene: fn()) {
   scenarios.run(main, settings: players.flags.map(flag => flag[..]), scene)
@@ -17,6 +18,17 @@ test "a stop goes last, or before the one that's named" with scenarios {
     expect show("ann")
       == `{"type":"route","driver":"ann","stops":[{"id":"b","address":"Elm"},{"id":"a","address":"a St"}]}`
     expect show("bo") == `{"type":"route","driver":"bo","stops":[]}`
+  })
+}
+
+test "stops can be moved and canceled" with scenarios {
+  with_relay(() => {
+    for stop in ["a", "b", "c"] { add("ann", stop) }
+    expect say("desk", `{"type":"move","driver":"ann","stop":"c","before":"a"}`) == ok
+    cancel("ann", "b")
+    expect json.decode<dispatchers.Reply>(show("ann")) is :route(report)
+      and report.stops.map(stop => stop.id) == ["c", "a"]
+    expect say("desk", cancel_request("ann", "b")).contains(`"code":"unknown_stop"`)
   })
 }
 

@@ -16,4 +16,10 @@ pub fn add_request(driver: Str, stop: Str) -> Text {
 
 pub fn add(driver: Str, stop: Str) { expect say("desk", add_request(driver, stop)) == ok }
 
+pub fn cancel_request(driver: Str, stop: Str) -> Text {
+  "\{\"type\":\"cancel\",\"driver\":\"{driver}\",\"stop\":\"{stop}\"}"
+}
+
+pub fn cancel(driver: Str, stop: Str) { expect say("desk", cancel_request(driver, stop)) == ok }
+
 pub fn show(driver: Str) -> Text { say("desk", "\{\"type\":\"show\",\"driver\":\"{driver}\"}") }
