@@ -2,7 +2,7 @@
 import error
 import json { Json }
 import server/listener
-import ./routes { Address, Name, Refusal, Stop }
+import ./routes { Address, Name, Refusal, Status, Stop }
 import ./state { change_route, database }
 import ./wire
 
@@ -15,7 +15,8 @@ pub data Show { driver: Name }
 pub Request is Json { tag = :member("type") }
 
 pub type Reply = ok | route(RouteReport) | error(wire.Problem)
-pub data RouteReport { driver: Name, stops: List<Stop> }
+pub data RouteReport { driver: Name, settled: Bool, stops: List<StopReport> }
+pub data StopReport { id: Name, address: Address, status: Status }
 
 pub Reply is Json { tag = :member("type") }
 
@@ -60,9 +61,17 @@ fn carry_out(request: Request) -> Reply {
     :move(Move { driver, stop, before }) =>
       change_route(driver, (route, _) => route.move(stop, before))
     :cancel(Cancel { driver, stop }) => change_route(driver, (route, _) => route.cancel(stop))
-    :show(Show { driver }) =>
-      return :route(RouteReport { driver, stops: database.state().route(driver).stops })
+    :show(Show { driver }) => return :route(report_on(driver))
   }
 
   :ok
+}
+
+fn report_on(driver: Name) -> RouteReport {
+  route = database.state().route(driver)
+  stops = route.entries.map(entry => {
+    StopReport { id: entry.stop.id, address: entry.stop.address, status: route.status_of(entry) }
+  })
+
+  RouteReport { driver, settled: route.is_settled(), stops }
 }

@@ -1,8 +1,7 @@
 // These tests run the real main on a simulated network, disk and clock, and play its clients.
-import json
 import tasks
 import server/scenarios { close, power_loss, set_disk_fault, start, write_bytes }
-import ./players { add, add_request, cancel, cancel_request, ok, say, show }
+import ./players { add, add_request, cancel, cancel_request, ok, record, say, show }
 
 fn with_relay(scene: fn()) {
   scenarios.run(main, settings: players.flags.map(flag => flag[..]), scene)
@@ -15,9 +14,9 @@ test "a stop goes last, or before the one that's named" with scenarios {
     add("ann", "a")
     expect say("desk", `{"type":"add","driver":"ann","stop":"b","address":"Elm","before":"a"}`)
       == ok
-    expect show("ann")
-      == `{"type":"route","driver":"ann","stops":[{"id":"b","address":"Elm"},{"id":"a","address":"a St"}]}`
-    expect show("bo") == `{"type":"route","driver":"bo","stops":[]}`
+    expect record("ann") == "b:queued a:queued"
+    expect show("ann").contains(`{"id":"b","address":"Elm","status":"queued"}`)
+    expect show("bo") == `{"type":"route","driver":"bo","settled":true,"stops":[]}`
   })
 }
 
@@ -26,8 +25,7 @@ test "stops can be moved and canceled" with scenarios {
     for stop in ["a", "b", "c"] { add("ann", stop) }
     expect say("desk", `{"type":"move","driver":"ann","stop":"c","before":"a"}`) == ok
     cancel("ann", "b")
-    expect json.decode<dispatchers.Reply>(show("ann")) is :route(report)
-      and report.stops.map(stop => stop.id) == ["c", "a"]
+    expect record("ann") == "c:queued a:queued"
     expect say("desk", cancel_request("ann", "b")).contains(`"code":"unknown_stop"`)
   })
 }
@@ -52,7 +50,7 @@ test "a bad request ends the connection, and what follows it isn't done" with sc
     )
     reply = write_bytes("other", "{bad}\n{add_request("ann", "b")}\n", 1s)
     expect reply.contains(`"code":"bad_message"`) and reply.is_closed()
-    expect show("ann").contains(`"stops":[]`)
+    expect record("ann") == ""
   })
 }
 
@@ -65,6 +63,6 @@ test "a change is confirmed only once it's on disk" with scenarios {
     power_loss()
     start([])
     close("desk")
-    expect show("ann").contains(`"stops":[{"id":"a","address":"a St"}]`)
+    expect record("ann") == "a:queued"
   })
 }

@@ -1,5 +1,7 @@
 // Helpers with which scenes play the relay's clients.
+import json
 import server/scenarios { write_bytes }
+import ./dispatchers
 
 pub const ok = `{"type":"ok"}`
 
@@ -23,3 +25,9 @@ pub fn cancel_request(driver: Str, stop: Str) -> Text {
 pub fn cancel(driver: Str, stop: Str) { expect say("desk", cancel_request(driver, stop)) == ok }
 
 pub fn show(driver: Str) -> Text { say("desk", "\{\"type\":\"show\",\"driver\":\"{driver}\"}") }
+
+// The relay's record of a route, as in "a:sent b:queued".
+pub fn record(driver: Str) -> Text {
+  :route(report) = json.decode<dispatchers.Reply>(show(driver)) else panic("it wasn't shown")
+  report.stops.map(stop => "{stop.id}:{stop.status}").join(" ")
+}

@@ -1,4 +1,8 @@
 // One driver's route, and the rules for changing it. Nothing here waits or uses a port.
+//
+// Updates are numbered from 1, and each has all that the driver should know: the planned stops, and
+// the cancellations that have no receipt yet. So changes merge by themselves, and any update makes
+// up for the ones that were lost before it.
 import json { Json }
 import server/store
 
@@ -10,6 +14,21 @@ pub type Address = Text where 1 <= it.size <= 500
 
 pub data Stop is Json { id: Name, address: Address }
 
+// A cancellation has the number of the first update that carries it, and its receipt repeats that.
+pub data Cancellation is Json { stop: Name, cancellation: Int }
+
+pub data Update is Json { update: Int, stops: List<Stop>, cancellations: List<Cancellation> }
+
+// A stop is `restored` if it was added again while its cancellation had no receipt. Unlike one that
+// was just `added`, the driver may have it from before.
+pub type Change = added | restored | canceled
+
+// A stop on the record, with its latest change, and the first update that carries or will carry
+// that.
+pub data Entry { stop: Stop, change: Change, update: Int }
+
+pub type Status = queued | sent | acknowledged | canceling
+
 // Why a dispatcher's change wasn't made.
 pub table Refusal | message: Str {
   duplicate_stop  | "that stop is already on the route"
@@ -18,34 +37,125 @@ pub table Refusal | message: Str {
   route_full      | "the route has no room for another stop"
 }
 
-pub type Route { pub readonly stops: List<Stop> = [] }
+pub type Route {
+  pub readonly entries: List<Entry> = [],  // in driving order, with the canceled ones among them
+  pub readonly sent: Int = 0,              // the latest update that may have gone out
+  pub readonly acknowledged: Int = 0,      // the latest update that the handheld has answered
+  sent_order: List<Name> = [],             // the stops that update `sent` lists
+}
 
 pub Route is store.Row
 
 pub fn Route.new() -> Route { Route {} }
 
-fn Route.position_of(self, id: Name) -> Int? { @stops.find_where(stop => stop.id == id) }
+// ## What the record says
+
+fn Entry.is_planned(self) -> Bool { @change is not :canceled }
+
+fn Route.driver_may_have(self, entry: Entry) -> Bool {
+  entry.change is not :added or entry.update <= @sent
+}
+
+pub fn Route.status_of(self, entry: Entry) -> Status {
+  if not entry.is_planned() { return :canceling }
+  if entry.update <= @acknowledged { return :acknowledged }
+  if entry.update <= @sent { :sent } else { :queued }
+}
+
+fn Route.planned_stops(self) -> List<Stop> {
+  @entries.filter(entry => entry.is_planned()).map(entry => entry.stop)
+}
+
+fn Route.cancellations(self) -> List<Cancellation> {
+  @entries
+    .filter(entry => not entry.is_planned())
+    .map(entry => Cancellation { stop: entry.stop.id, cancellation: entry.update })
+}
+
+fn Route.planned_order(self) -> List<Name> { @planned_stops().map(stop => stop.id) }
+
+// Whether there are changes that no update has carried. Changes that undo each other don't count.
+pub fn Route.has_unsent_changes(self) -> Bool {
+  @entries.any(entry => entry.update > @sent) or @planned_order() != @sent_order
+}
+
+pub fn Route.awaits_receipt(self) -> Bool { @entries.any(entry => not entry.is_planned()) }
+
+// Whether the driver has confirmed everything, so that nothing is owed.
+pub fn Route.is_settled(self) -> Bool {
+  @acknowledged == @sent and not @has_unsent_changes() and not @awaits_receipt()
+}
+
+fn Route.position_of(self, id: Name) -> Int? { @entries.find_where(entry => entry.stop.id == id) }
 
 // Where a stop goes if it's to come before that one, or with none, last.
 fn Route.place_before(self, before: Name?) -> Int {
-  id = before else return @stops.size
-  @position_of(id) else fail Refusal.unknown_place
+  id = before else return @entries.size
+  place = @position_of(id) else fail Refusal.unknown_place
+  if not @entries[place].is_planned() { fail Refusal.unknown_place }
+  place
 }
 
+// ## Dispatchers' changes
+
 pub fn Route.add(edit self, stop: Stop, before: Name?) {
-  if @position_of(stop.id) is not none { fail Refusal.duplicate_stop }
-  if @stops.size >= max_stops { fail Refusal.route_full }
-  @stops.insert(@place_before(before), stop)
+  place = @place_before(before)
+  if @position_of(stop.id) is some(at) {
+    if @entries[at].is_planned() { fail Refusal.duplicate_stop }
+    @entries[at] = Entry { stop, change: :restored, update: @sent + 1 }
+    relocate(edit @entries, at, place)
+  } else {
+    if @entries.size >= max_stops { fail Refusal.route_full }
+    @entries.insert(place, Entry { stop, change: :added, update: @sent + 1 })
+  }
 }
 
 pub fn Route.move(edit self, id: Name, before: Name?) {
   at = @position_of(id) else fail Refusal.unknown_stop
+  if not @entries[at].is_planned() { fail Refusal.unknown_stop }
   place = @place_before(before)
-  stop = @stops.remove(at)
-  @stops.insert(if at < place { place - 1 } else { place }, stop)
+  relocate(edit @entries, at, place)
+}
+
+// Moves the entry that's at `at` to just before the one that's now at `place`.
+fn relocate(edit entries: List<Entry>, at: Int, place: Int) {
+  entry = entries.remove(at)
+  entries.insert(if at < place { place - 1 } else { place }, entry)
 }
 
 pub fn Route.cancel(edit self, id: Name) {
   at = @position_of(id) else fail Refusal.unknown_stop
-  @stops.remove(at)
+  entry = @entries[at]
+
+  // A repeat keeps the first cancellation, whose receipt may be on its way.
+  if not entry.is_planned() { return }
+  if @driver_may_have(entry) {
+    @entries[at] = Entry { stop: entry.stop, change: :canceled, update: @sent + 1 }
+  } else {
+    @entries.remove(at)
+  }
+}
+
+// ## The exchange with the handheld
+
+// Returns the update to send, and from now on counts it as sent. So save the route before sending.
+pub fn Route.issue_update(edit self) -> Update {
+  if @has_unsent_changes() {
+    @sent += 1
+    @sent_order = @planned_order()
+  }
+
+  Update { update: @sent, stops: @planned_stops(), cancellations: @cancellations() }
+}
+
+// Answers may come late or twice, so one that says nothing new is ignored.
+pub fn Route.acknowledge(edit self, update: Int) {
+  if @acknowledged < update <= @sent { @acknowledged = update }
+}
+
+pub fn Route.accept_receipt(edit self, receipt: Cancellation) {
+  if receipt.cancellation > @sent { return }  // It can't confirm what hasn't been sent.
+  @entries.retain(entry => {
+    entry.is_planned() or entry.stop.id != receipt.stop or entry.update != receipt.cancellation
+  })
 }

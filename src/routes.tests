@@ -9,7 +9,7 @@ fn route_of(ids: [Name]) -> Route {
 fn order_after_move(id: Name, before: Name?) -> Text {
   var route = route_of(["a", "b", "c"])
   route.move(id, before)
-  route.stops.map(stop => stop.id).join("")
+  route.issue_update().stops.map(stop => stop.id).join("")
 }
 
 test order_after_move {
@@ -35,4 +35,71 @@ test "a route holds 1,000 stops" {
   expect route.add(stop("a"), none) fails :route_full
   route.cancel("7")
   expect route.add(stop("a"), none) succeeds
+}
+
+fn Route.statuses(self) -> List<Status> { @entries.map(entry => @status_of(entry)) }
+
+test "changes that pile up go out as one update" {
+  var route = route_of(["a", "b", "c"])
+  route.move("c", "a")
+  route.cancel("b")
+  expect route.issue_update()
+    == Update { update: 1, stops: [stop("c"), stop("a")], cancellations: [] }
+}
+
+test "changes that undo each other leave nothing to send" {
+  var route = route_of(["a", "b"])
+  route.acknowledge(route.issue_update().update)
+  route.add(stop("c"), "a")
+  route.move("a", none)
+  route.cancel("c")
+  route.move("b", none)
+  expect route.is_settled()
+}
+
+test "an acknowledgment covers just the stops that its update had" {
+  var route = route_of(["a"])
+  _ = route.issue_update()
+  route.add(stop("b"), none)
+  _ = route.issue_update()
+  route.add(stop("c"), none)
+  for update in [1, 0, -1, 3] { route.acknowledge(update) }
+  expect route.statuses() == [:acknowledged, :sent, :queued]
+}
+
+test "a stop that went out stays until its receipt, whether or not it was acknowledged" {
+  var route = route_of(["a"])
+  _ = route.issue_update()
+  if each(true, false) { route.acknowledge(1) }
+  route.cancel("a")
+  receipt = Cancellation { stop: "a", cancellation: 2 }
+  route.accept_receipt(receipt)  // This one is too early to be real.
+  expect route.issue_update().cancellations == [receipt]
+
+  route.acknowledge(2)
+  route.cancel("a")
+  route.accept_receipt(Cancellation { stop: "a", cancellation: 1 })
+  route.accept_receipt(Cancellation { stop: "b", cancellation: 2 })
+  expect route.statuses() == [:canceling] and not route.is_settled()
+  expect route.move("a", none) fails :unknown_stop
+  expect route.add(stop("b"), "a") fails :unknown_place
+
+  route.accept_receipt(receipt)
+  expect route.entries == [] and route.is_settled()
+}
+
+test "the receipt for a withdrawn cancellation removes nothing" {
+  var route = route_of(["a"])
+  _ = route.issue_update()
+  route.cancel("a")
+  withdrawn = route.issue_update().cancellations[0]
+  route.add(stop("a"), none)
+  route.accept_receipt(withdrawn)
+  expect route.statuses() == [:queued]
+
+  // The driver may never have heard of the first cancellation, so the stop can't just vanish.
+  route.cancel("a")
+  expect route.issue_update().cancellations == [Cancellation { stop: "a", cancellation: 3 }]
+  route.accept_receipt(withdrawn)
+  expect route.statuses() == [:canceling]
 }
