@@ -2,4 +2,4 @@
 Relays dispatchers' route changes to drivers' handhelds, over links that drop and stall.
 
     stet build
-    tmp/main --dispatchers 127.0.0.1:7001
+    tmp/main --dispatchers 127.0.0.1:7001 --handhelds 127.0.0.1:7002

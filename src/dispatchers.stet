@@ -26,8 +26,8 @@ pub fn serve(edit connection: listener.Connection) {
     line = connection.read_line(wire.max_line_size)
 
     // Later requests may depend on the one that couldn't be read, so they mustn't be carried out.
-    request = json.decode_strict<Request>(line) catch e {
-      return wire.send(edit connection, Reply.error(wire.bad_message(e)))
+    request = wire.parse<Request>(line) catch problem {
+      return wire.send(edit connection, Reply.error(problem))
     }
 
     wire.send(edit connection, respond(request))

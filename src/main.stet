@@ -1,4 +1,4 @@
-// relay --dispatchers HOST:PORT [--data FOLDER]
+// relay --dispatchers HOST:PORT --handhelds HOST:PORT [--data FOLDER]
 //
 // Relays dispatchers' route changes to drivers' handhelds. README.md describes the messages.
 import cli
@@ -8,12 +8,15 @@ import tasks
 import server/listener
 import server/saved_state
 import ./dispatchers
+import ./handhelds
+import ./links { Links }
 import ./state { database }
 import ./wire
 
 // Relays route changes to delivery drivers.
 data Options {
   dispatchers: net.Address,  // where dispatchers connect
+  handhelds: net.Address,    // where handhelds connect
   data: cli.File?,           // the folder that holds the routes (data by default)
 }
 
@@ -42,9 +45,12 @@ fn main() {
   system.private_file_modes()  // The routes hold customers' addresses.
   options = cli.read<Options>("relay")
   data: Path = options.data?.path() else "data"
-  with saved_state.Store = database.open_in(data) {
+  with saved_state.Store = database.open_in(data), Links = links.new() {
     database.upkeep().run(() => {
-      listen("dispatchers", options.dispatchers, dispatchers.serve)
+      _ = tasks.all(
+        () => listen("dispatchers", options.dispatchers, dispatchers.serve),
+        () => listen("handhelds", options.handhelds, handhelds.serve),
+      )
     })
   }
 }

@@ -1,10 +1,9 @@
 // These tests run the real main on a simulated network, disk and clock, and play its clients.
 import tasks
 import server/scenarios { close, power_loss, set_disk_fault, start, write_bytes }
-import ./players { add, add_request, cancel, cancel_request, ok, record, say, show }
-
-fn with_relay(scene: fn()) {
-  scenarios.run(main, settings: players.flags.map(flag => flag[..]), scene)
+import ./players {
+  ack, add, add_request, cancel, cancel_request, dial, heard, hello, ok, receipt, record, say, show,
+  with_relay,
 }
 
 // ## Dispatchers
@@ -64,5 +63,105 @@ test "a change is confirmed only once it's on disk" with scenarios {
     start([])
     close("desk")
     expect record("ann") == "a:queued"
+  })
+}
+
+// ## Handhelds
+
+test "a stop is sent, acknowledged, canceled, and removed by its receipt" with scenarios {
+  with_relay(() => {
+    expect hello("van", "ann") == ""
+    add("ann", "a")
+    expect write_bytes("van", "", 1s).bytes()
+      == `{"type":"update","update":1,"stops":[{"id":"a","address":"a St"}],"cancellations":[]}`
+        + "\n"
+    expect record("ann") == "a:sent"
+    expect ack("van", 1) == "" and record("ann") == "a:acknowledged"
+
+    cancel("ann", "a")
+    expect heard("van") == "2: -a/2"
+    expect ack("van", 2) == "" and record("ann") == "a:canceling"
+    expect receipt("van", "a", 2) == "" and record("ann") == ""
+  })
+}
+
+test "changes merge while a van is away, and while its answer is awaited" with scenarios {
+  with_relay(() => {
+    for stop in ["a", "b", "c"] { add("ann", stop) }
+    cancel("ann", "b")
+    expect hello("van", "ann") == "1: a c"
+
+    for stop in ["d", "e", "f"] { add("ann", stop) }
+    for stop in ["a", "e"] { cancel("ann", stop) }
+    expect heard("van") == ""
+    expect ack("van", 1) == "2: c d f -a/2"
+  })
+}
+
+test "a stop that went out with no answer has its cancellation sent" with scenarios {
+  with_relay(() => {
+    add("ann", "a")
+    expect hello("van", "ann") == "1: a"
+    close("van")
+    cancel("ann", "a")
+    expect record("ann") == "a:canceling"
+    expect hello("van", "ann") == "2: -a/2"
+  })
+}
+
+test "one driver's receipt doesn't count for another" with scenarios {
+  with_relay(() => {
+    for driver in ["ann", "bo"] {
+      add(driver, "a")
+      expect hello(driver, driver) == "1: a"
+      cancel(driver, "a")
+      expect ack(driver, 1) == "2: -a/2"
+    }
+
+    _ = receipt("bo", "a", 2)
+    expect record("ann") == "a:canceling" and record("bo") == ""
+  })
+}
+
+test "a new connection gets the whole route, and ends the old one" with scenarios {
+  with_relay(() => {
+    add("ann", "a")
+    expect hello("old", "ann") == "1: a" and ack("old", 1) == ""
+    expect hello("new", "ann") == "1: a" and ack("new", 1) == ""
+    add("ann", "b")
+    expect heard("new") == "2: a b"
+    last_words = write_bytes("old", "", 1s)
+    expect last_words.bytes().is_empty() and last_words.is_closed()
+  })
+}
+
+test "a handheld that breaks the protocol is told so" with scenarios {
+  with_relay(() => {
+    dial("early")
+    expect ack("early", 1) == "bad_message"
+    _ = hello("van", "ann")
+    bad = each(`{"type":"hello","driver":"bo"}`, `{"type":"cancel","driver":"ann","stop":"a"}`)
+    expect say("van", bad).contains(`"code":"bad_message"`)
+  })
+}
+
+test "an update isn't sent unless that can be recorded" with scenarios {
+  with_relay(() => {
+    add("ann", "a")
+    set_disk_fault(:error)
+    expect hello("van", "ann") == "try_later"
+  })
+}
+
+test "a cancel that races with the first update either comes first, or is sent" with scenarios {
+  with_relay(() => {
+    add("ann", "a")
+    (first, _) =
+      simulate(only: [], () => tasks.all(() => hello("van", "ann"), () => cancel("ann", "a")))
+    if first.contains("a") {
+      expect ack("van", 1) == "2: -a/2" and record("ann") == "a:canceling"
+    } else {
+      expect record("ann") == ""
+    }
   })
 }

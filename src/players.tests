@@ -1,16 +1,28 @@
 // Helpers with which scenes play the relay's clients.
 import json
-import server/scenarios { write_bytes }
+import server/scenarios { connect_to, write_bytes }
 import ./dispatchers
+import ./handhelds
+import ./main
 
 pub const ok = `{"type":"ok"}`
 
-pub const flags: List<Text> = ["--dispatchers", "127.0.0.1:8090"]
+const handheld_port = 7002
+
+pub fn with_relay(scene: fn()) {
+  scenarios.run(
+    main.main,
+    settings: ["--dispatchers", "127.0.0.1:8090", "--handhelds", "127.0.0.1:{handheld_port}"],
+    scene,
+  )
+}
 
 // Sends a line on the named connection, and returns what arrives within a second.
 pub fn say(connection: Str, line: Str) -> Text {
   write_bytes(connection, "{line}\n", 1s).bytes().utf8_lossy().trim()
 }
+
+// ## Dispatchers
 
 pub fn add_request(driver: Str, stop: Str) -> Text {
   "\{\"type\":\"add\",\"driver\":\"{driver}\",\"stop\":\"{stop}\",\"address\":\"{stop} St\"}"
@@ -31,3 +43,38 @@ pub fn record(driver: Str) -> Text {
   :route(report) = json.decode<dispatchers.Reply>(show(driver)) else panic("it wasn't shown")
   report.stops.map(stop => "{stop.id}:{stop.status}").join(" ")
 }
+
+// ## Handhelds
+// These return what arrives within a second, as `describe` puts it.
+
+// Puts an update as in "3: a b -c/2", for stops a and b, and cancellation 2 of stop c.
+pub fn describe(lines: Str) -> Text {
+  lines.lines()
+    .map(line => match json.decode<handhelds.Notice>(line) {
+      :error(problem) => problem.code
+      :update(update) => {
+        var text = "{update.update}:"
+        for stop in update.stops { text.add(" {stop.id}") }
+        for sent in update.cancellations { text.add(" -{sent.stop}/{sent.cancellation}") }
+        text
+      }
+    })
+    .join(" | ")
+}
+
+pub fn dial(link: Str) { connect_to(link, handheld_port) }
+
+pub fn hello(link: Str, driver: Str) -> Text {
+  dial(link)
+  describe(say(link, "\{\"type\":\"hello\",\"driver\":\"{driver}\"}"))
+}
+
+pub fn ack(link: Str, update: Int) -> Text {
+  describe(say(link, "\{\"type\":\"ack\",\"update\":{update}}"))
+}
+
+pub fn receipt(link: Str, stop: Str, number: Int) -> Text {
+  describe(say(link, "\{\"type\":\"receipt\",\"stop\":\"{stop}\",\"cancellation\":{number}}"))
+}
+
+pub fn heard(link: Str) -> Text { describe(write_bytes(link, "", 1s).bytes().utf8_lossy()) }

@@ -15,8 +15,11 @@ pub const options: listener.Options = listener.Options {
 
 pub data Problem is Json { code: Text, message: Text }
 
-pub fn bad_message(reason: json.Error) -> Problem {
-  Problem { code: "bad_message", message: "{reason}" }
+pub fn bad_message(reason: Str) -> Problem { Problem { code: "bad_message", message: reason } }
+
+// An unknown field is refused, since it may be a misspelling of an optional one.
+pub fn parse<T: Json + Owned>(line: [u8]) -> T fails Problem {
+  json.decode_strict<T>(line) catch e { fail bad_message("{e}") }
 }
 
 pub fn send<T: Json>(edit connection: listener.Connection, message: T) {

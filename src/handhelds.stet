@@ -1,0 +1,80 @@
+// Serves one handheld's connection: it sends the driver's updates, and records the answers. Each
+// connection has a task of its own, which waits for nothing but its link and the disk.
+import error
+import json { Json }
+import server/listener
+import ./links
+import ./pacing { Pacer }
+import ./routes { Cancellation, Name, Update }
+import ./state { change_route, database }
+import ./wire
+
+pub type Message = hello(Hello) | ack(Ack) | receipt(Cancellation)
+pub data Hello { driver: Name }
+pub data Ack { update: Int }
+
+pub Message is Json { tag = :member("type") }
+
+pub type Notice = update(Update) | error(wire.Problem)
+
+pub Notice is Json { tag = :member("type") }
+
+pub fn serve(edit connection: listener.Connection) {
+  serve_driver(edit connection) catch e {
+    problem = match e {
+      listener.EndReason(reason) => fail reason
+      wire.Problem(problem) => problem
+
+      // Nothing is lost, since whatever wasn't recorded is sent again on the next connection.
+      error.Error(failure) => {
+        Log.line("can't save an exchange with a handheld: {failure}")
+        wire.Problem { code: "try_later", message: "the relay can't save anything now" }
+      }
+    }
+
+    wire.send(edit connection, Notice.error(problem))
+  }
+}
+
+fn serve_driver(edit connection: listener.Connection) {
+  connection.mark_idle()
+  :hello(Hello { driver }) = wire.parse<Message>(connection.read_line(wire.max_line_size))
+    else fail wire.bad_message("the first message has to be a hello")
+
+  links.until_replaced(driver, () => exchange(edit connection, driver))
+}
+
+fn exchange(edit connection: listener.Connection, driver: Name) {
+  var pacer = Pacer.new()
+  loop {
+    route = database.state().route(driver)
+    if pacer.is_due(route) {
+      send_update(edit connection, edit pacer, driver)
+      continue
+    }
+
+    connection.mark_idle()
+    news = database.watch(state => state.route(driver) != route)
+    line = connection.read_line_or(wire.max_line_size, news.key, () => news.is_due()) else continue
+    record_answer(edit pacer, driver, wire.parse<Message>(line))
+  }
+}
+
+fn send_update(edit connection: listener.Connection, edit pacer: Pacer, driver: Name) {
+  // The save comes first. Otherwise a crash could make a stop that went out look unsent.
+  update = change_route(driver, (route, _) => route.issue_update())
+  wire.send(edit connection, Notice.update(update))
+  connection.flush()
+  pacer.note_sent(update.update)
+}
+
+fn record_answer(edit pacer: Pacer, driver: Name, message: Message) {
+  match message {
+    :hello(_) => fail wire.bad_message("a connection has just one hello")
+    :ack(Ack { update }) => {
+      change_route(driver, (route, _) => route.acknowledge(update))
+      pacer.note_ack(update)
+    }
+    :receipt(receipt) => change_route(driver, (route, _) => route.accept_receipt(receipt))
+  }
+}
