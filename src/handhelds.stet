@@ -48,14 +48,14 @@ fn exchange(edit connection: listener.Connection, driver: Name) {
   var pacer = Pacer.new()
   loop {
     route = database.state().route(driver)
-    if pacer.is_due(route) {
+    timeout = pacer.time_until_due(route, Clock.monotonic()) else forever
+    if timeout == 0s {
       send_update(edit connection, edit pacer, driver)
       continue
     }
 
-    connection.mark_idle()
     news = database.watch(state => state.route(driver) != route)
-    line = connection.read_line_or(wire.max_line_size, news.key, () => news.is_due()) else continue
+    line = wire.read_line_unless(edit connection, news, timeout) else continue
     record_answer(edit pacer, driver, wire.parse<Message>(line))
   }
 }
@@ -65,7 +65,7 @@ fn send_update(edit connection: listener.Connection, edit pacer: Pacer, driver: 
   update = change_route(driver, (route, _) => route.issue_update())
   wire.send(edit connection, Notice.update(update))
   connection.flush()
-  pacer.note_sent(update.update)
+  pacer.note_sent(update.update, Clock.monotonic())
 }
 
 fn record_answer(edit pacer: Pacer, driver: Name, message: Message) {

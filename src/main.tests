@@ -1,6 +1,6 @@
 // These tests run the real main on a simulated network, disk and clock, and play its clients.
 import tasks
-import server/scenarios { close, power_loss, set_disk_fault, start, write_bytes }
+import server/scenarios { close, power_loss, set_disk_fault, start, wait, write_bytes }
 import ./players {
   ack, add, add_request, cancel, cancel_request, dial, heard, hello, ok, receipt, record, say, show,
   with_relay,
@@ -73,7 +73,7 @@ test "a stop is sent, acknowledged, canceled, and removed by its receipt" with s
     expect hello("van", "ann") == ""
     add("ann", "a")
     expect write_bytes("van", "", 1s).bytes()
-      == `{"type":"update","update":1,"stops":[{"id":"a","address":"a St"}],"cancellations":[]}`
+      == `{"type":"update","update":1,"stops":[{"id":"a","address":"Elm St"}],"cancellations":[]}`
         + "\n"
     expect record("ann") == "a:sent"
     expect ack("van", 1) == "" and record("ann") == "a:acknowledged"
@@ -163,5 +163,69 @@ test "a cancel that races with the first update either comes first, or is sent" 
     } else {
       expect record("ann") == ""
     }
+  })
+}
+
+// ## Bad links
+
+test "an update with no answer is sent again, with the changes since" with scenarios {
+  with_relay(() => {
+    add("ann", "a")
+    expect hello("van", "ann") == "1: a"
+    expect heard("van", 4s) == "" and heard("van", 2s) == "1: a"
+
+    add("ann", "b")
+    cancel("ann", "a")
+    expect heard("van", 8s) == "" and heard("van", 2s) == "2: b -a/2"
+
+    // The first update's answer turns up late, and settles nothing.
+    expect ack("van", 1) == "" and record("ann") == "a:canceling b:sent"
+    expect heard("van", 20s) == "2: b -a/2"
+  })
+}
+
+test "a cancellation is sent until its receipt comes, and then no more" with scenarios {
+  with_relay(() => {
+    add("ann", "a")
+    _ = hello("van", "ann")
+    cancel("ann", "a")
+    expect ack("van", 1) == "2: -a/2" and ack("van", 2) == ""
+    expect heard("van", 5s) == "2: -a/2" and ack("van", 2) == ""
+    expect receipt("van", "a", 2) == "" and heard("van", 3m) == ""
+  })
+}
+
+test "a link that stalls in the middle of a line still gets its retry" with scenarios {
+  with_relay(() => {
+    add("ann", "a")
+    _ = hello("van", "ann")
+    _ = write_bytes("van", `{"type":"ack",`, 1s)
+    expect heard("van", 5s) == "1: a"
+    expect say("van", `"update":1}`) == "" and record("ann") == "a:acknowledged"
+  })
+}
+
+test "a line that never ends closes its connection" with scenarios {
+  with_relay(() => {
+    _ = hello("van", "ann")
+    expect write_bytes("van", "x".repeat(9000), 1s).is_closed()
+  })
+}
+
+test "a van that stops reading holds up nobody, and can connect again" with scenarios {
+  with_relay(() => {
+    // This route is more than the link's buffer holds, so the relay's write to it blocks.
+    address = "x".repeat(500)
+    for n in 0..200 { expect say("desk", add_request("ann", "{n}", address)) == ok }
+    dial("stuck")
+    _ = write_bytes("stuck", `{"type":"hello","driver":"ann"}` + "\n", 0s)
+    wait(1s)
+    expect record("ann").ends_with("199:sent")
+
+    cancel("ann", "199")
+    add("bo", "a")
+    expect hello("van", "bo") == "1: a" and ack("van", 1) == ""
+    expect record("bo") == "a:acknowledged"
+    expect hello("again", "ann").ends_with("198 -199/2")
   })
 }

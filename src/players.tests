@@ -24,8 +24,8 @@ pub fn say(connection: Str, line: Str) -> Text {
 
 // ## Dispatchers
 
-pub fn add_request(driver: Str, stop: Str) -> Text {
-  "\{\"type\":\"add\",\"driver\":\"{driver}\",\"stop\":\"{stop}\",\"address\":\"{stop} St\"}"
+pub fn add_request(driver: Str, stop: Str, address: Str = "Elm St") -> Text {
+  "\{\"type\":\"add\",\"driver\":\"{driver}\",\"stop\":\"{stop}\",\"address\":\"{address}\"}"
 }
 
 pub fn add(driver: Str, stop: Str) { expect say("desk", add_request(driver, stop)) == ok }
@@ -77,4 +77,6 @@ pub fn receipt(link: Str, stop: Str, number: Int) -> Text {
   describe(say(link, "\{\"type\":\"receipt\",\"stop\":\"{stop}\",\"cancellation\":{number}}"))
 }
 
-pub fn heard(link: Str) -> Text { describe(write_bytes(link, "", 1s).bytes().utf8_lossy()) }
+pub fn heard(link: Str, patience: Duration = 1s) -> Text {
+  describe(write_bytes(link, "", patience).bytes().utf8_lossy())
+}

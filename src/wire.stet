@@ -2,6 +2,7 @@
 import json { Json }
 import net
 import server/listener
+import server/saved_state
 
 // The largest request fits, even if each of its characters is escaped.
 pub const max_line_size = 8192
@@ -20,6 +21,23 @@ pub fn bad_message(reason: Str) -> Problem { Problem { code: "bad_message", mess
 // An unknown field is refused, since it may be a misspelling of an optional one.
 pub fn parse<T: Json + Owned>(line: [u8]) -> T fails Problem {
   json.decode_strict<T>(line) catch e { fail bad_message("{e}") }
+}
+
+// Returns the next line, or none if there's news, the time runs out or just part of a line arrives.
+// It never waits for the rest of a line, since a link may stall in the middle of one.
+pub fn read_line_unless(
+  edit connection: listener.Connection,
+  news: saved_state.Watch,
+  timeout: Duration,
+) -> List<u8>? {
+  connection.mark_idle()
+  if connection.wait_for_more_input_or(news.key, timeout, () => news.is_due()) is not :input {
+    return none
+  }
+
+  if connection.buffered().has('\n') { return connection.read_line(max_line_size) }
+  if connection.buffered_size() > max_line_size { fail listener.EndReason.too_long }
+  none
 }
 
 pub fn send<T: Json>(edit connection: listener.Connection, message: T) {
