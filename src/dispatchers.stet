@@ -1,12 +1,17 @@
-// Serves one dispatcher's connection. Each request gets one reply.
+// Serves one dispatcher's connection. Each request gets one reply, and after a `watch` the
+// dispatcher is also told whenever the list of silent drivers changes.
 import error
 import json { Json }
+import tasks
 import server/listener
 import ./routes { Address, Name, Refusal, Status, Stop }
-import ./state { change_route, database }
+import ./state { Driver, change_route, database }
 import ./wire
 
-pub type Request = add(Add) | move(Move) | cancel(Cancel) | show(Show)
+const watch_interval = 1s
+const never_woken = tasks.Notify.new()
+
+pub type Request = add(Add) | move(Move) | cancel(Cancel) | show(Show) | watch
 pub data Add { driver: Name, stop: Name, address: Address, before: Name? = none }
 pub data Move { driver: Name, stop: Name, before: Name? = none }
 pub data Cancel { driver: Name, stop: Name }
@@ -14,24 +19,47 @@ pub data Show { driver: Name }
 
 pub Request is Json { tag = :member("type") }
 
-pub type Reply = ok | route(RouteReport) | error(wire.Problem)
-pub data RouteReport { driver: Name, settled: Bool, stops: List<StopReport> }
+pub type Reply = ok | route(RouteReport) | silent(SilentDrivers) | error(wire.Problem)
+pub data SilentDrivers { drivers: List<Text> }
+
+pub data RouteReport {
+  driver: Name,
+  settled: Bool,
+  waiting_since: Moment?,
+  stops: List<StopReport>,
+}
+
 pub data StopReport { id: Name, address: Address, status: Status }
 
 pub Reply is Json { tag = :member("type") }
 
-pub fn serve(edit connection: listener.Connection) {
+pub fn serve(edit connection: listener.Connection, silent_after: Duration) {
+  var reported: List<Text>? = none  // It's none until the dispatcher asks to watch.
   loop {
-    connection.mark_idle()
-    line = connection.read_line(wire.max_line_size)
+    if reported is not none {
+      drivers = silent_drivers(silent_after)
+      if reported != drivers {
+        wire.send(edit connection, Reply.silent(SilentDrivers { drivers }))
+      }
+
+      reported = drivers
+    }
+
+    timeout = if reported is none { forever } else { watch_interval }
+    line = wire.read_line_within(edit connection, timeout, never_woken, () => false) else continue
 
     // Later requests may depend on the one that couldn't be read, so they mustn't be carried out.
     request = wire.parse<Request>(line) catch problem {
       return wire.send(edit connection, Reply.error(problem))
     }
 
+    if request is :watch and reported is none { reported = [] }
     wire.send(edit connection, respond(request))
   }
+}
+
+fn silent_drivers(silent_after: Duration) -> List<Text> {
+  database.state().awaited_since(Clock.now() - silent_after)
 }
 
 fn respond(request: Request) -> Reply {
@@ -57,21 +85,21 @@ fn storage_problem(failure: error.Error) -> wire.Problem {
 fn carry_out(request: Request) -> Reply {
   match request {
     :add(Add { driver, stop, address, before }) =>
-      change_route(driver, (route, _) => route.add(Stop { id: stop, address }, before))
-    :move(Move { driver, stop, before }) =>
-      change_route(driver, (route, _) => route.move(stop, before))
-    :cancel(Cancel { driver, stop }) => change_route(driver, (route, _) => route.cancel(stop))
+      change_route(driver, route => route.add(Stop { id: stop, address }, before))
+    :move(Move { driver, stop, before }) => change_route(driver, route => route.move(stop, before))
+    :cancel(Cancel { driver, stop }) => change_route(driver, route => route.cancel(stop))
     :show(Show { driver }) => return :route(report_on(driver))
+    :watch => {}
   }
 
   :ok
 }
 
 fn report_on(driver: Name) -> RouteReport {
-  route = database.state().route(driver)
+  Driver { route, waiting_since } = database.state().driver(driver)
   stops = route.entries.map(entry => {
     StopReport { id: entry.stop.id, address: entry.stop.address, status: route.status_of(entry) }
   })
 
-  RouteReport { driver, settled: route.is_settled(), stops }
+  RouteReport { driver, settled: route.is_settled(), waiting_since, stops }
 }

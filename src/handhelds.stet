@@ -55,14 +55,15 @@ fn exchange(edit connection: listener.Connection, driver: Name) {
     }
 
     news = database.watch(state => state.route(driver) != route)
-    line = wire.read_line_unless(edit connection, news, timeout) else continue
+    line =
+      wire.read_line_within(edit connection, timeout, news.key, () => news.is_due()) else continue
     record_answer(edit pacer, driver, wire.parse<Message>(line))
   }
 }
 
 fn send_update(edit connection: listener.Connection, edit pacer: Pacer, driver: Name) {
   // The save comes first. Otherwise a crash could make a stop that went out look unsent.
-  update = change_route(driver, (route, _) => route.issue_update())
+  update = change_route(driver, route => route.issue_update())
   wire.send(edit connection, Notice.update(update))
   connection.flush()
   pacer.note_sent(update.update, Clock.monotonic())
@@ -72,9 +73,9 @@ fn record_answer(edit pacer: Pacer, driver: Name, message: Message) {
   match message {
     :hello(_) => fail wire.bad_message("a connection has just one hello")
     :ack(Ack { update }) => {
-      change_route(driver, (route, _) => route.acknowledge(update))
+      change_route(driver, route => route.acknowledge(update))
       pacer.note_ack(update)
     }
-    :receipt(receipt) => change_route(driver, (route, _) => route.accept_receipt(receipt))
+    :receipt(receipt) => change_route(driver, route => route.accept_receipt(receipt))
   }
 }

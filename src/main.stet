@@ -1,4 +1,4 @@
-// relay --dispatchers HOST:PORT --handhelds HOST:PORT [--data FOLDER]
+// relay --dispatchers HOST:PORT --handhelds HOST:PORT [--data FOLDER] [--silent-after DURATION]
 //
 // Relays dispatchers' route changes to drivers' handhelds. README.md describes the messages.
 import cli
@@ -15,12 +15,17 @@ import ./wire
 
 // Relays route changes to delivery drivers.
 data Options {
-  dispatchers: net.Address,  // where dispatchers connect
-  handhelds: net.Address,    // where handhelds connect
-  data: cli.File?,           // the folder that holds the routes (data by default)
+  dispatchers: net.Address,     // where dispatchers connect
+  handhelds: net.Address,       // where handhelds connect
+  data: cli.File?,              // the folder that holds the routes (data by default)
+  silent_after: Patience = 2m,  // how long a driver may owe an answer before dispatchers are told
 }
 
-Options is cli.Cli { data as "--data FOLDER" }
+type Patience = Duration where 0s <= it <= 24h * 365
+
+Options is cli.Cli {
+  data as "--data FOLDER", silent_after as "--silent-after DURATION"
+}
 
 // Serves clients until a signal stops the relay.
 fn listen(
@@ -48,7 +53,11 @@ fn main() {
   with saved_state.Store = database.open_in(data), Links = links.new() {
     database.upkeep().run(() => {
       _ = tasks.all(
-        () => listen("dispatchers", options.dispatchers, dispatchers.serve),
+        () => listen(
+          "dispatchers",
+          options.dispatchers,
+          connection => dispatchers.serve(edit connection, options.silent_after),
+        ),
         () => listen("handhelds", options.handhelds, handhelds.serve),
       )
     })

@@ -229,3 +229,38 @@ test "a van that stops reading holds up nobody, and can connect again" with scen
     expect hello("again", "ann").ends_with("198 -199/2")
   })
 }
+
+// ## Silent drivers
+
+fn alerts(patience: Duration) -> Text {
+  write_bytes("watcher", "", patience).bytes().utf8_lossy().trim()
+}
+
+test "a watching dispatcher is told when a driver falls silent, and when they answer"
+    with scenarios {
+  with_relay(() => {
+    expect say("watcher", `{"type":"watch"}`) == ok
+    for driver in ["ann", "bo"] { add(driver, "a") }
+    _ = hello("bo", "bo")
+    _ = ack("bo", 1)
+
+    expect alerts(1m) == ""
+    add("ann", "b")
+    expect alerts(55s) == ""
+    expect alerts(10s) == `{"type":"silent","drivers":["ann"]}`
+    expect show("ann").contains(`"waiting_since":"2027-03-01T09:00:`)
+
+    expect hello("ann", "ann") == "1: a b" and alerts(2s) == ""
+    _ = ack("ann", 1)
+    expect alerts(2s) == `{"type":"silent","drivers":[]}`
+  })
+}
+
+test "a driver who fell silent before a restart is reported at once" with scenarios {
+  with_relay(() => {
+    add("ann", "a")
+    wait(3m)
+    start([])
+    expect say("watcher", `{"type":"watch"}`).lines() == [ok, `{"type":"silent","drivers":["ann"]}`]
+  })
+}

@@ -5,8 +5,19 @@ import server/rules
 import server/saved_state
 import server/store
 import ./routes { Name, Refusal, Route }
+import ./silence
 
-pub type State { routes: store.Table<Text, Route> = store.Table() }
+pub data Driver { route: Route = Route.new(), waiting_since: Moment? = none }
+
+data DriverIndexes { waiting_since: store.Index<Moment> }
+
+DriverIndexes is store.Indexes<Text, Driver> {
+  fn add_keys(edit self, _name: Text, driver: Driver) {
+    if driver.waiting_since is some(since) { @waiting_since.add(since) }
+  }
+}
+
+pub type State { drivers: store.Table<Text, Driver, store.InMemory, DriverIndexes> = store.Table() }
 
 pub State is store.Tables
 
@@ -18,18 +29,29 @@ pub State is saved_state.Stored {
 pub const database = saved_state.Database<State>.new()
 
 // A driver needs no registering, and starts with an empty route.
-pub fn State.route(self, driver: Name) -> Route { @routes.get(driver) else Route.new() }
+pub fn State.driver(self, name: Name) -> Driver { @drivers.get(name) else Driver {} }
+
+pub fn State.route(self, driver: Name) -> Route { @driver(driver).route }
+
+// The drivers who have owed an answer since that time or before, with the longest wait first.
+pub fn State.awaited_since(self, time: Moment) -> List<Text> {
+  @drivers.all_by(it => it.waiting_since).through(time).keys()
+}
 
 // Edits a driver's route, and returns once that's on disk. If `apply` fails, nothing is saved.
 pub fn change_route<T: Copy + Owned, E: Copy + Owned>(
   driver: Name,
-  apply: pure fn(edit Route, Moment) -> T fails E uses nothing,
+  apply: pure fn(edit Route) -> T fails E uses nothing,
 ) -> T fails E | error.Error {
   database.change(rules.no_caller(), (state, tx) => {
-    before = state.route(driver)
-    var route = copy before
-    outcome = apply(edit route, tx.now)
-    if route != before { state.routes.put(driver, route) }
+    before = state.driver(driver)
+    var route = copy before.route
+    outcome = apply(edit route)
+    if route != before.route {
+      waiting_since = silence.waiting_since(before.waiting_since, before.route, route, tx.now)
+      state.drivers.put(driver, Driver { route, waiting_since })
+    }
+
     outcome
   })
 }

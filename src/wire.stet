@@ -1,8 +1,8 @@
 // What all connections have in common: each message is one line of JSON.
 import json { Json }
 import net
+import tasks
 import server/listener
-import server/saved_state
 
 // The largest request fits, even if each of its characters is escaped.
 pub const max_line_size = 8192
@@ -23,17 +23,17 @@ pub fn parse<T: Json + Owned>(line: [u8]) -> T fails Problem {
   json.decode_strict<T>(line) catch e { fail bad_message("{e}") }
 }
 
-// Returns the next line, or none if there's news, the time runs out or just part of a line arrives.
-// It never waits for the rest of a line, since a link may stall in the middle of one.
-pub fn read_line_unless(
+// Returns the next line, or none if the time runs out, just part of a line arrives, or `has_news`
+// is true after a wake of `key`. It never waits for the rest of a line, since a link may stall
+// there.
+pub fn read_line_within(
   edit connection: listener.Connection,
-  news: saved_state.Watch,
   timeout: Duration,
+  key: tasks.Notify,
+  has_news: concurrent nonblocking fn() -> Bool,
 ) -> List<u8>? {
   connection.mark_idle()
-  if connection.wait_for_more_input_or(news.key, timeout, () => news.is_due()) is not :input {
-    return none
-  }
+  if connection.wait_for_more_input_or(key, timeout, has_news) is not :input { return none }
 
   if connection.buffered().has('\n') { return connection.read_line(max_line_size) }
   if connection.buffered_size() > max_line_size { fail listener.EndReason.too_long }
