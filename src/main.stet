@@ -24,7 +24,8 @@ data Options {
 type Patience = Duration where 0s <= it <= 24h * 365
 
 Options is cli.Cli {
-  data as "--data FOLDER", silent_after as "--silent-after DURATION"
+  data as "--data FOLDER"
+  silent_after as "--silent-after DURATION"
 }
 
 // Serves clients until a signal stops the relay.
@@ -60,6 +61,9 @@ fn main() {
         ),
         () => listen("handhelds", options.handhelds, handhelds.serve),
       )
+
+      owed = database.state().count_awaited()
+      Log.line("stopping, with what's still owed to {owed} drivers saved")
     })
   }
 }

@@ -38,6 +38,8 @@ pub fn State.awaited_since(self, time: Moment) -> List<Text> {
   @drivers.all_by(it => it.waiting_since).through(time).keys()
 }
 
+pub fn State.count_awaited(self) -> Int { @drivers.all_by(it => it.waiting_since).count() }
+
 // Edits a driver's route, and returns once that's on disk. If `apply` fails, nothing is saved.
 pub fn change_route<T: Copy + Owned, E: Copy + Owned>(
   driver: Name,
@@ -48,6 +50,8 @@ pub fn change_route<T: Copy + Owned, E: Copy + Owned>(
     var route = copy before.route
     outcome = apply(edit route)
     if route != before.route {
+      // When room is short, only new stops are refused, so that what's owed can still be settled.
+      if route.entries.size <= before.route.entries.size { tx.allow_when_full() }
       waiting_since = silence.waiting_since(before.waiting_since, before.route, route, tx.now)
       state.drivers.put(driver, Driver { route, waiting_since })
     }
