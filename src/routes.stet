@@ -25,7 +25,7 @@ pub type Change = added | restored | canceled
 
 // A stop on the record, with its latest change, and the first update that carries or will carry
 // that.
-pub data Entry { stop: Stop, change: Change, update: Int }
+pub data Entry { stop: Stop, change: Change, update: Size }
 
 pub type Status = queued | sent | acknowledged | canceling
 
@@ -39,9 +39,48 @@ pub table Refusal | message: Str {
 
 pub type Route {
   pub readonly entries: List<Entry> = [],  // in driving order, with the canceled ones among them
-  pub readonly sent: Int = 0,              // the latest update that may have gone out
-  pub readonly acknowledged: Int = 0,      // the latest update that the handheld has answered
+  pub readonly sent: Size = 0,             // the latest update that may have gone out
+  pub readonly acknowledged: Size = 0,     // the latest update that the handheld has answered
   sent_order: List<Name> = [],             // the stops that update `sent` lists
+}
+  // Only what was sent counts as acknowledged.
+  claim @acknowledged <= @sent
+
+  // No change is put off beyond the next update.
+  claim every entry in @entries { entry.update - 1 <= @sent }
+
+  // No stop is on the record twice.
+  // allow(slow-guard): a route has at most `max_stops` entries.
+  claim every i in 0..@entries.size {
+    every j in 0..i { @entries[i].stop.id != @entries[j].stop.id }
+  }
+
+  // Only a receipt can take a stop that the driver may have off the record.
+  claim every method except [accept_receipt] {
+    every entry in old @entries {
+      if (old self).went_out(entry) { @holds_as_sent(entry.stop.id) }
+    }
+  }
+
+  // Only an update makes a stop count as sent.
+  claim every method except [issue_update] {
+    every entry in @entries {
+      if @went_out(entry) { (old self).holds_as_sent(entry.stop.id) }
+    }
+  }
+
+  // A new cancellation's number was never sent before, so no earlier receipt can confirm it.
+  claim every method {
+    @sent >= old @sent
+      and every entry in @entries { (old @entries).has(entry) or entry.update > old @sent }
+  }
+
+spec fn Route.went_out(self, entry: Entry) -> Bool {
+  entry.change != :added or entry.update <= @sent
+}
+
+spec fn Route.holds_as_sent(self, id: Name) -> Bool {
+  any entry in @entries { entry.stop.id == id and @went_out(entry) }
 }
 
 pub Route is store.Row
@@ -83,6 +122,10 @@ pub fn Route.awaits_receipt(self) -> Bool { @entries.any(entry => not entry.is_p
 
 // Whether the driver has confirmed everything, so that nothing is owed.
 pub fn Route.is_settled(self) -> Bool {
+  claim if result {
+    every entry in @entries { entry.change != :canceled and entry.update <= @acknowledged }
+  }
+
   @acknowledged == @sent and not @has_unsent_changes() and not @awaits_receipt()
 }
 
@@ -124,6 +167,16 @@ fn relocate(edit entries: List<Entry>, at: Int, place: Int) {
 }
 
 pub fn Route.cancel(edit self, id: Name) {
+  claim succeeds == any entry in old @entries { entry.stop.id == id }
+
+  // The other stops are left alone.
+  claim every entry in old @entries { entry.stop.id == id or @entries.has(entry) }
+
+  // A stop that went out becomes a cancellation, and one that didn't vanishes.
+  claim every entry in @entries {
+    if entry.stop.id == id { entry.change == :canceled and (old self).holds_as_sent(id) }
+  }
+
   at = @position_of(id) else fail Refusal.unknown_stop
   entry = @entries[at]
 
@@ -140,6 +193,31 @@ pub fn Route.cancel(edit self, id: Name) {
 
 // Returns the update to send, and from now on counts it as sent. So save the route before sending.
 pub fn Route.issue_update(edit self) -> Update {
+  // One update has every planned stop and every cancellation that lacks a receipt.
+  claim every entry in @entries {
+    if entry.change == :canceled {
+      any sent in result.cancellations {
+        sent.stop == entry.stop.id and sent.cancellation == entry.update
+      }
+    } else {
+      result.stops.has(entry.stop)
+    }
+  }
+
+  claim @entries == old @entries
+
+  // The driver is told of no stop without the record saying so.
+  claim every stop in result.stops { @holds_as_sent(stop.id) }
+
+  // It never lists a canceled stop, or cancels a planned one.
+  claim every entry in @entries {
+    if entry.change == :canceled {
+      every stop in result.stops { stop.id != entry.stop.id }
+    } else {
+      every sent in result.cancellations { sent.stop != entry.stop.id }
+    }
+  }
+
   if @has_unsent_changes() {
     @sent += 1
     @sent_order = @planned_order()
@@ -154,6 +232,18 @@ pub fn Route.acknowledge(edit self, update: Int) {
 }
 
 pub fn Route.accept_receipt(edit self, receipt: Cancellation) {
+  // A receipt removes a stop exactly when it names that stop's cancellation, and that has been
+  // sent.
+  claim every entry in old @entries {
+    @entries.has(entry)
+      != (entry.change == :canceled
+        and entry.stop.id == receipt.stop
+        and entry.update == receipt.cancellation
+        and entry.update <= @sent)
+  }
+
+  claim @sent == old @sent
+
   if receipt.cancellation > @sent { return }  // It can't confirm what hasn't been sent.
   @entries.retain(entry => {
     entry.is_planned() or entry.stop.id != receipt.stop or entry.update != receipt.cancellation

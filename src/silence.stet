@@ -4,6 +4,8 @@ import ./routes { Route }
 // Returns when the wait began, given when it had begun before the route changed. It's none if
 // nothing is owed.
 pub fn waiting_since(earlier: Moment?, before: Route, after: Route, now: Moment) -> Moment? {
+  claim (result is none) == after.is_settled()
+
   if after.is_settled() { return none }
   if is_progress(before, after) { now } else { earlier else now }
 }
