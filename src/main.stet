@@ -63,7 +63,7 @@ fn main() {
       )
 
       owed = database.state().count_awaited()
-      Log.line("stopping, with what's still owed to {owed} drivers saved")
+      Log.line("stopping with everything saved; drivers with updates still owed: {owed}")
     })
   }
 }

@@ -53,6 +53,14 @@ test "a bad request ends the connection, and what follows it isn't done" with sc
   })
 }
 
+test "requests can be sent without waiting, and are answered in order" with scenarios {
+  with_relay(() => {
+    requests = "{add_request("ann", "a")}\n{cancel_request("ann", "b")}\n\{\"type\""
+    replies = write_bytes("desk", requests, 1s).bytes().utf8_lossy()
+    expect replies.lines() is [first, second] and first == ok and second.contains("unknown_stop")
+  })
+}
+
 test "a change is confirmed only once it's on disk" with scenarios {
   with_relay(() => {
     add("ann", "a")

@@ -23,7 +23,7 @@ test "a shutdown is prompt, says what's owed, and the next run delivers it" with
     since = checkpoint()
     send_sigterm()
     expect since.exit_codes() == [0] and checkpoint().at - since.at < 1000
-    expect since.was_logged("still owed to 2 drivers")
+    expect since.was_logged("drivers with updates still owed: 2")
 
     start([])
     redial_desk()
