@@ -13,3 +13,15 @@
 5. One unreachable van never holds up another van, or a dispatcher.
 6. Nothing that's owed to a driver is forgotten when the relay stops, however it stops.
 7. Dispatchers can find out about every driver who isn't answering.
+
+## Other rules
+- A route holds 1,000 stops, counting those that are being canceled. A driver's or a stop's name has 1 to 64 bytes, and an address 1 to 500. Names are compared exactly, and a stop's name only has to be unique on its route.
+- A line of over 8,192 bytes, or one that stalls for a minute partway, closes its connection with no reply. So does a minute in which a client reads nothing of a blocked write.
+- Drivers aren't registered. A change for a misspelled name is accepted, and that driver is then reported as silent.
+- Canceling a stop that's already being canceled succeeds, and keeps the first cancellation. Such a stop can't be moved, or named in `before`.
+- An update counts as having gone out once the relay starts to send it, even if the link turns out to be dead.
+- An ack or a receipt that's late, repeated or for something that was never sent is ignored, with no reply.
+- A driver's newest connection closes the older one.
+- A driver is silent once something has been owed for `--silent-after` with no answer to the oldest thing owed, whether or not the van is connected. Time while the relay is down counts. A driver who is owed nothing is never silent.
+- If the relay can't save an exchange with a handheld, it sends the error `try_later` and closes the connection. When memory or disk is short, new stops are refused first.
+- A shutdown doesn't wait for answers, and gives a blocked write up to 4 seconds.

@@ -1,5 +1,55 @@
 # Driver route update relay
-Relays dispatchers' route changes to drivers' handhelds, over links that drop and stall.
+Relays dispatchers' route changes to drivers' handhelds, over links that drop and stall. Changes that pile up for a driver merge into one update, which is retried until it's answered. A stop that a driver may have stays on the record until the handheld returns the receipt for its cancellation.
 
     stet build
     tmp/main --dispatchers 127.0.0.1:7001 --handhelds 127.0.0.1:7002
+
+`--data FOLDER` says where the routes are kept (data by default), and `--silent-after 90s` how long a driver may owe an answer before dispatchers are told (2m by default). SIGTERM or Ctrl-C stops the relay. Each change is on disk before it's confirmed or sent, so the next run carries on with whatever is owed, even after a crash. There's no sign-in, so keep both addresses on a private network.
+
+To try it, play a dispatcher and a handheld from bash:
+
+    exec 3<>/dev/tcp/127.0.0.1/7001 4<>/dev/tcp/127.0.0.1/7002
+    echo '{"type":"add","driver":"ann","stop":"s1","address":"1 Elm St"}' >&3; head -1 <&3
+    echo '{"type":"hello","driver":"ann"}' >&4; head -1 <&4
+    echo '{"type":"ack","update":1}' >&4
+    echo '{"type":"cancel","driver":"ann","stop":"s1"}' >&3; head -1 <&3; head -1 <&4
+    echo '{"type":"ack","update":2}' >&4
+    echo '{"type":"receipt","stop":"s1","cancellation":2}' >&4; sleep 1
+    echo '{"type":"show","driver":"ann"}' >&3; head -1 <&3
+
+## Messages
+Each message is one line of JSON over TCP, and its `type` says what it is. A message that can't be read gets an `error` with the code `bad_message`, and ends its connection.
+
+### Dispatchers
+| Type | Fields | What it does |
+|-|-|-|
+| `add` | `driver`, `stop`, `address`, and maybe `before` | Adds a stop before another one, or else last |
+| `move` | `driver`, `stop`, and maybe `before` | Moves a stop in the same way |
+| `cancel` | `driver`, `stop` | Cancels a stop. One that never went out just vanishes |
+| `show` | `driver` | Replies with the `route`: its `stops`, whether it's `settled`, and if not, `waiting_since` when. Each stop's `status` is `queued`, `sent`, `acknowledged` or `canceling` |
+| `watch` | | From now on, sends `{"type":"silent","drivers":["ann"]}` whenever the list of silent drivers changes. It starts out empty |
+
+The other requests get `{"type":"ok"}`, or an `error` with a `message` and a `code`: `duplicate_stop`, `unknown_stop`, `unknown_place`, `route_full`, `not_saved` or `maybe_saved`. After the last of those, or no reply, `show` tells what happened.
+
+### Handhelds
+A handheld connects, sends `{"type":"hello","driver":"ann"}`, and gets updates:
+
+    {"type":"update","update":7,"stops":[{"id":"s2","address":"2 Oak St"}],"cancellations":[{"stop":"s1","cancellation":6}]}
+
+Each has the whole route in driving order, and every cancellation that has no receipt yet. The handheld applies each update as it comes, even a repeat. Then it sends `{"type":"ack","update":7}`, and `{"type":"receipt","stop":"s1","cancellation":6}` for each cancellation, even of a stop that it never had. An ack isn't a receipt.
+
+While an answer is missing, the update is sent again after 5 s, 10 s, 20 s, 40 s and then every minute, with any newer changes merged in. When a link drops, or after an `error`, the handheld connects again and reads only the new connection, on which the latest update is sent at once. The relay sends nothing while nothing is owed, so a handheld should use TCP keepalive to notice a dead link.
+
+## What's proved
+These are proved of one route's record, in src/routes.stet:
+- Every stop in an update is recorded as having gone out, and nothing but a receipt takes such a stop off the record.
+- A receipt removes a stop exactly when it names that stop's current cancellation, and that cancellation has been sent. A new cancellation's number is above that of every update so far, so an old receipt can't confirm it.
+- Canceling a stop that went out leaves a cancellation. Canceling one that didn't removes it. Other stops are left alone.
+- Each update has every planned stop and every unconfirmed cancellation, and doesn't list a canceled stop or cancel a planned one.
+- A route isn't called settled while it has an unacknowledged stop or an unconfirmed cancellation.
+
+## What's only tested
+- The order of the stops, and that a handheld ends up with the planned route, against a plain model over a link that loses and repeats messages (src/model.tests).
+- The messages, retries, reports of silent drivers, and that a stuck van holds up nobody, by running the whole program on a simulated network (src/main.tests).
+- That an update is saved before it's sent, and that what's owed outlasts a shutdown, a crash, a power failure or a bad disk (src/recovery.tests).
+- The built program, with 200 vans, the largest route and a restart (test/fleet.stet).
