@@ -206,6 +206,9 @@ pub fn Route.issue_update(edit self) -> Update {
 
   claim @entries == old @entries
 
+  // The record counts this update as sent, and all that it carries, so their answers will be taken.
+  claim result.update == @sent and every entry in @entries { entry.update <= @sent }
+
   // The driver is told of no stop without the record saying so.
   claim every stop in result.stops { @holds_as_sent(stop.id) }
 
