@@ -23,13 +23,13 @@ Each message is one line of JSON over TCP, and its `type` says what it is. A mes
 ### Dispatchers
 | Type | Fields | What it does |
 |-|-|-|
-| `add` | `driver`, `stop`, `address`, and maybe `before` | Adds a stop before another one, or else last |
+| `add` | `driver`, `stop`, `address`, and maybe `before` | Adds a stop before another one, or else last. One that's being canceled can be added again only at the same address, which withdraws the cancellation |
 | `move` | `driver`, `stop`, and maybe `before` | Moves a stop in the same way |
 | `cancel` | `driver`, `stop` | Cancels a stop. One that never went out just vanishes |
 | `show` | `driver` | Replies with the `route`: its `stops`, whether it's `settled`, and if not, `waiting_since` when. Each stop's `status` is `queued`, `sent`, `acknowledged` or `canceling` |
 | `watch` | | From now on, sends `{"type":"silent","drivers":["ann"]}` whenever the list of silent drivers changes. It starts out empty |
 
-The other requests get `{"type":"ok"}`, or an `error` with a `message` and a `code`: `duplicate_stop`, `unknown_stop`, `unknown_place`, `route_full`, `not_saved` or `maybe_saved`. After the last of those, or no reply, `show` tells what happened.
+The other requests get `{"type":"ok"}`, or an `error` with a `message` and a `code`: `duplicate_stop`, `still_canceling`, `unknown_stop`, `unknown_place`, `route_full`, `not_saved` or `maybe_saved`. After the last of those, or no reply, `show` tells what happened.
 
 ### Handhelds
 A handheld connects, sends `{"type":"hello","driver":"ann"}`, and gets updates:

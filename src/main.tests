@@ -117,6 +117,19 @@ test "a stop that went out with no answer has its cancellation sent" with scenar
   })
 }
 
+test "a stop that went out can't get another address until its receipt comes" with scenarios {
+  with_relay(() => {
+    add("ann", "a")
+    expect hello("van", "ann") == "1: a" and ack("van", 1) == ""
+    cancel("ann", "a")
+    expect say("desk", add_request("ann", "a", "Oak St")).contains(`"code":"still_canceling"`)
+    expect show("ann").contains(`{"id":"a","address":"Elm St","status":"canceling"}`)
+
+    expect heard("van") == "2: -a/2" and receipt("van", "a", 2) == ""
+    expect say("desk", add_request("ann", "a", "Oak St")) == ok
+  })
+}
+
 test "one driver's receipt doesn't count for another" with scenarios {
   with_relay(() => {
     for driver in ["ann", "bo"] {

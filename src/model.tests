@@ -1,11 +1,12 @@
 // Plays a dispatcher, a bad link and a handheld against one Route, and compares it with a plain
 // model of the spec.
-import ./routes { Cancellation, Name, Route, Stop, Update }
+import ./routes { Address, Cancellation, Name, Route, Stop, Update }
 
 type Id = a | b | c  // With only three, steps often name the same stop.
+type Street = elm | oak
 
 type Step =
-  | add(Id, before: Id?)
+  | add(Id, Street, before: Id?)
   | move(Id, before: Id?)
   | cancel(Id)
   | send
@@ -18,10 +19,9 @@ type Answer = ack(Int) | receipt(Cancellation)
 
 type World {
   route: Route = Route.new(),
-  adds: Int = 0,
-  plan: List<Stop> = [],          // what the dispatcher wants
-  exposed: Set<Text> = Set(),     // the stops that went out, and have no valid receipt
-  asked: Map<Text, Int> = Map(),  // the cancellations that went out, and still stand
+  plan: List<Stop> = [],             // what the dispatcher wants
+  exposed: Map<Text, Stop> = Map(),  // the stops that went out, and have no valid receipt
+  asked: Map<Text, Int> = Map(),     // the cancellations that went out, and still stand
   in_flight: Deque<Update> = Deque(),
   answers: List<Answer> = [],
   handheld: List<Stop> = [],
@@ -37,17 +37,16 @@ fn World.put_in_plan(edit self, stop: Stop, before: Name?) {
   @plan.insert(@plan.find_where(other => before == other.id) else @plan.size, stop)
 }
 
-fn World.add(edit self, id: Name, before: Name?) {
-  @adds += 1
-  stop = Stop { id, address: "{@adds} Elm St" }
-  if @plans(id) or (before is some(next) and not @plans(next)) {
+fn World.add(edit self, stop: Stop, before: Name?) {
+  replaces_exposed = @exposed.get(stop.id) is some(earlier) and earlier != stop
+  if @plans(stop.id) or replaces_exposed or (before is some(next) and not @plans(next)) {
     expect @route.add(stop, before) fails _
     return
   }
 
   @route.add(stop, before)
   @put_in_plan(stop, before)
-  @asked.swap_remove(id)
+  @asked.swap_remove(stop.id)
 }
 
 fn World.move(edit self, id: Name, before: Name?) {
@@ -77,7 +76,7 @@ fn World.send(edit self) {
   expect update.cancellations.map(sent => Text(sent.stop)).sorted()
     == @exposed.keys().filter(id => not @plans(id)).sorted()
 
-  for stop in update.stops { @exposed.add(stop.id) }
+  for stop in update.stops { @exposed[stop.id] = stop }
   for sent in update.cancellations { @asked[sent.stop] = sent.cancellation }
   @in_flight.push_back(update)
 }
@@ -117,7 +116,8 @@ fn World.round_trip(edit self) {
 
 fn World.run(edit self, step: Step) {
   match step {
-    :add(id, before) => @add(Name(id.name), name_of(before))
+    :add(id, street, before) =>
+      @add(Stop { id: Name(id.name), address: Address(street.name) }, name_of(before))
     :move(id, before) => @move(Name(id.name), name_of(before))
     :cancel(id) => @cancel(Name(id.name))
     :send => @send()
@@ -131,10 +131,10 @@ fn World.run(edit self, step: Step) {
 }
 
 fn World.check(self) {
-  recorded = @route.entries.map(entry => Text(entry.stop.id))
-  expected = @exposed.union(Set.of(@plan.map(stop => Text(stop.id))))
-  expect recorded.sorted() == expected.keys().sorted()
-  expect @handheld.all(stop => recorded.has(stop.id))
+  recorded = @route.entries.map(entry => entry.stop)
+  expected = @exposed.values() + @plan.filter(stop => not @exposed.has(stop.id))
+  expect recorded.sorted_by(stop => stop.id[..]) == expected.sorted_by(stop => stop.id[..])
+  expect @handheld.all(stop => recorded.has(stop))
   if @route.is_settled() { expect @handheld == @plan }
 }
 

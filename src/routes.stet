@@ -32,6 +32,7 @@ pub type Status = queued | sent | acknowledged | canceling
 // Why a dispatcher's change wasn't made.
 pub table Refusal | message: Str {
   duplicate_stop  | "that stop is already on the route"
+  still_canceling | "a stop with that name and another address is still being canceled"
   unknown_stop    | "that stop isn't on the route"
   unknown_place   | "the stop to put it before isn't on the route"
   route_full      | "the route has no room for another stop"
@@ -55,17 +56,17 @@ pub type Route {
     every j in 0..i { @entries[i].stop.id != @entries[j].stop.id }
   }
 
-  // Only a receipt can take a stop that the driver may have off the record.
+  // Only a receipt can take a stop that the driver may have off the record, or change its address.
   claim every method except [accept_receipt] {
     every entry in old @entries {
-      if (old self).went_out(entry) { @holds_as_sent(entry.stop.id) }
+      if (old self).went_out(entry) { @holds_as_sent(entry.stop) }
     }
   }
 
   // Only an update makes a stop count as sent.
   claim every method except [issue_update] {
     every entry in @entries {
-      if @went_out(entry) { (old self).holds_as_sent(entry.stop.id) }
+      if @went_out(entry) { (old self).holds_as_sent(entry.stop) }
     }
   }
 
@@ -79,8 +80,8 @@ spec fn Route.went_out(self, entry: Entry) -> Bool {
   entry.change != :added or entry.update <= @sent
 }
 
-spec fn Route.holds_as_sent(self, id: Name) -> Bool {
-  any entry in @entries { entry.stop.id == id and @went_out(entry) }
+spec fn Route.holds_as_sent(self, stop: Stop) -> Bool {
+  any entry in @entries { entry.stop == stop and @went_out(entry) }
 }
 
 pub Route is store.Row
@@ -145,6 +146,9 @@ pub fn Route.add(edit self, stop: Stop, before: Name?) {
   place = @place_before(before)
   if @position_of(stop.id) is some(at) {
     if @entries[at].is_planned() { fail Refusal.duplicate_stop }
+
+    // The driver may still be heading for the old address, so that has to stay on the record.
+    if @entries[at].stop != stop { fail Refusal.still_canceling }
     @entries[at] = Entry { stop, change: :restored, update: @sent + 1 }
     relocate(edit @entries, at, place)
   } else {
@@ -174,7 +178,9 @@ pub fn Route.cancel(edit self, id: Name) {
 
   // A stop that went out becomes a cancellation, and one that didn't vanishes.
   claim every entry in @entries {
-    if entry.stop.id == id { entry.change == :canceled and (old self).holds_as_sent(id) }
+    if entry.stop.id == id {
+      entry.change == :canceled and (old self).holds_as_sent(entry.stop)
+    }
   }
 
   at = @position_of(id) else fail Refusal.unknown_stop
@@ -210,7 +216,7 @@ pub fn Route.issue_update(edit self) -> Update {
   claim result.update == @sent and every entry in @entries { entry.update <= @sent }
 
   // The driver is told of no stop without the record saying so.
-  claim every stop in result.stops { @holds_as_sent(stop.id) }
+  claim every stop in result.stops { @holds_as_sent(stop) }
 
   // It never lists a canceled stop, or cancels a planned one.
   claim every entry in @entries {
