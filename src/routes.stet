@@ -70,6 +70,13 @@ pub type Route {
     }
   }
 
+  // Only an update changes what counts as sent, and only an ack what counts as acknowledged.
+  claim every method except [issue_update] { @sent == old @sent and @sent_order == old @sent_order }
+  claim every method except [acknowledge] { @acknowledged == old @acknowledged }
+
+  // No route outgrows its limit, counting the stops that are being canceled.
+  claim every method { @entries.size <= max((old @entries).size, 1000) }
+
   // A new cancellation's number was never sent before, so no earlier receipt can confirm it.
   claim every method {
     @sent >= old @sent
@@ -82,6 +89,26 @@ spec fn Route.went_out(self, entry: Entry) -> Bool {
 
 spec fn Route.holds_as_sent(self, stop: Stop) -> Bool {
   any entry in @entries { entry.stop == stop and @went_out(entry) }
+}
+
+spec fn Route.plans(self, id: Name) -> Bool {
+  any entry in @entries { entry.stop.id == id and entry.change != :canceled }
+}
+
+spec fn Route.has_place(self, before: Name?) -> Bool {
+  if before is some(next) { @plans(next) }
+}
+
+// The rest of the record, in its order.
+spec fn without(entries: [Entry], id: Name) -> [Entry] {
+  entries.filter(entry => entry.stop.id != id)
+}
+
+// Whether that stop comes just before the other one, or with none, last.
+spec fn Route.is_placed(self, id: Name, before: Name?) -> Bool {
+  any at in 0..@entries.size {
+    @entries[at].stop.id == id and @entries.get(at + 1)?.stop.id == before
+  }
 }
 
 pub Route is store.Row
@@ -143,6 +170,25 @@ fn Route.place_before(self, before: Name?) -> Int {
 // ## Dispatchers' changes
 
 pub fn Route.add(edit self, stop: Stop, before: Name?) {
+  // A new stop needs room, and one that's on the record has to be canceled, at the same address.
+  claim succeeds
+    == ((old self).has_place(before)
+      and if any entry in old @entries { entry.stop.id == stop.id } {
+        any entry in old @entries { entry.stop == stop and entry.change == :canceled }
+      } else {
+        (old @entries).size < 1000
+      })
+
+  // The stop is planned where it was asked for, and waits for the next update.
+  claim if succeeds {
+    @is_placed(stop.id, before) and any entry in @entries {
+      entry.stop == stop and entry.change != :canceled and entry.update > @sent
+    }
+  }
+
+  claim without(@entries, stop.id) == without(old @entries, stop.id)
+  claim if fails { identical(self, old self) }
+
   place = @place_before(before)
   if @position_of(stop.id) is some(at) {
     if @entries[at].is_planned() { fail Refusal.duplicate_stop }
@@ -158,6 +204,14 @@ pub fn Route.add(edit self, stop: Stop, before: Name?) {
 }
 
 pub fn Route.move(edit self, id: Name, before: Name?) {
+  claim succeeds == ((old self).plans(id) and (old self).has_place(before))
+  claim if succeeds and before != id { @is_placed(id, before) }
+
+  // Nothing changes but that stop's place.
+  claim without(@entries, id) == without(old @entries, id)
+  claim every entry in old @entries { @entries.has(entry) }
+  claim if fails or before == id { identical(self, old self) }
+
   at = @position_of(id) else fail Refusal.unknown_stop
   if not @entries[at].is_planned() { fail Refusal.unknown_stop }
   place = @place_before(before)
@@ -166,15 +220,26 @@ pub fn Route.move(edit self, id: Name, before: Name?) {
 
 // Moves the entry that's at `at` to just before the one that's now at `place`.
 fn relocate(edit entries: List<Entry>, at: Int, place: Int) {
+  claim without(entries, (old entries)[at].stop.id)
+    == without(old entries, (old entries)[at].stop.id)
+
   entry = entries.remove(at)
+  spec rest = entries
+  spec id = entry.stop.id
+  prove without(rest, id) == without(old entries, id)
   entries.insert(if at < place { place - 1 } else { place }, entry)
+  prove without(entries, id) == without(rest, id)
 }
 
 pub fn Route.cancel(edit self, id: Name) {
   claim succeeds == any entry in old @entries { entry.stop.id == id }
 
-  // The other stops are left alone.
+  // The other stops are left alone, in their order.
+  claim without(@entries, id) == without(old @entries, id)
   claim every entry in old @entries { entry.stop.id == id or @entries.has(entry) }
+
+  // A repeat or a refusal changes nothing.
+  claim if not (old self).plans(id) { identical(self, old self) }
 
   // A stop that went out becomes a cancellation, and one that didn't vanishes.
   claim every entry in @entries {
@@ -210,6 +275,9 @@ pub fn Route.issue_update(edit self) -> Update {
     }
   }
 
+  // It lists just the planned stops, in their order.
+  claim result.stops == @entries.filter(entry => entry.change != :canceled).map(entry => entry.stop)
+
   claim @entries == old @entries
 
   // The record counts this update as sent, and all that it carries, so their answers will be taken.
@@ -237,6 +305,10 @@ pub fn Route.issue_update(edit self) -> Update {
 
 // Answers may come late or twice, so one that says nothing new is ignored.
 pub fn Route.acknowledge(edit self, update: Int) {
+  claim @acknowledged
+    == if update <= @sent { max(update, old @acknowledged) } else { old @acknowledged }
+  claim @entries == old @entries
+
   if @acknowledged < update <= @sent { @acknowledged = update }
 }
 
@@ -251,7 +323,8 @@ pub fn Route.accept_receipt(edit self, receipt: Cancellation) {
         and entry.update <= @sent)
   }
 
-  claim @sent == old @sent
+  // The other stops are left alone, in their order.
+  claim without(@entries, receipt.stop) == without(old @entries, receipt.stop)
 
   if receipt.cancellation > @sent { return }  // It can't confirm what hasn't been sent.
   @entries.retain(entry => {
