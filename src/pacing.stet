@@ -13,17 +13,34 @@ pub type Pacer {
   tries: Int = 0,
   retry_at: MonotonicTime = MonotonicTime.distant_past(),
 }
+  // Nothing but sending an update puts off the next one.
+  claim every method except [note_sent] { @retry_at == old @retry_at }
 
 pub fn Pacer.new() -> Pacer { Pacer {} }
 
 // Returns how long until an update is due if nothing changes, or none if there's nothing to send.
 pub fn Pacer.time_until_due(self, route: Route, now: MonotonicTime) -> Duration? {
+  // Whenever something is owed, an update is due by the time of the retry.
+  claim if not route.is_settled() {
+    result is some(wait) and 0s <= wait <= max(@retry_at - now, 0s)
+  }
+
+  // While an update is out, changes wait for its ack or its retry.
+  claim if @awaits_ack and now < @retry_at { result is some(wait) and wait > 0s }
+
+  // A handheld that has confirmed everything is left in peace.
+  claim if route.is_settled() and @last_sent == route.sent and not @awaits_ack { result is none }
+
   has_news = route.sent > @last_sent or route.has_unsent_changes()
   if has_news and not @awaits_ack { return 0s }
-  if @awaits_ack or route.awaits_receipt() { max(@retry_at - now, 0s) } else { none }
+  lacks_answer = @awaits_ack or route.acknowledged < route.sent or route.awaits_receipt()
+  if lacks_answer { max(@retry_at - now, 0s) } else { none }
 }
 
 pub fn Pacer.note_sent(edit self, update: Int, now: MonotonicTime) {
+  claim @awaits_ack and @last_sent == update
+  claim now + 5s <= @retry_at <= now + 1m
+
   // An ack alone doesn't restart the backoff, or a missing receipt would be asked for at full rate.
   is_retry = @awaits_ack or update == @last_sent
   @tries = if is_retry { @tries + 1 } else { 1 }
@@ -33,5 +50,11 @@ pub fn Pacer.note_sent(edit self, update: Int, now: MonotonicTime) {
 }
 
 pub fn Pacer.note_ack(edit self, update: Int) {
+  claim @awaits_ack == (old @awaits_ack and update != @last_sent)
+
   if update == @last_sent { @awaits_ack = false }
+}
+
+pub proof fn new_connection_is_served_at_once(route: Route, now: MonotonicTime) {
+  claim if not route.is_settled() { Pacer.new().time_until_due(route, now) == 0s }
 }

@@ -9,7 +9,10 @@ fn waits_between_sends(edit route: Route, edit pacer: Pacer, is_acknowledged: Bo
     now += wait
     update = route.issue_update().update
     pacer.note_sent(update, now)
-    if is_acknowledged { pacer.note_ack(update) }
+    if is_acknowledged {
+      route.acknowledge(update)
+      pacer.note_ack(update)
+    }
   }
 
   waits

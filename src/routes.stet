@@ -150,9 +150,11 @@ pub fn Route.awaits_receipt(self) -> Bool { @entries.any(entry => not entry.is_p
 
 // Whether the driver has confirmed everything, so that nothing is owed.
 pub fn Route.is_settled(self) -> Bool {
-  claim if result {
-    every entry in @entries { entry.change != :canceled and entry.update <= @acknowledged }
-  }
+  // The latest update is acknowledged, and listed just these stops, in this order.
+  claim result
+    == (@acknowledged == @sent
+      and @entries.map(entry => entry.stop.id) == @sent_order
+      and every entry in @entries { entry.change != :canceled and entry.update <= @acknowledged })
 
   @acknowledged == @sent and not @has_unsent_changes() and not @awaits_receipt()
 }
@@ -282,6 +284,10 @@ pub fn Route.issue_update(edit self) -> Update {
 
   // The record counts this update as sent, and all that it carries, so their answers will be taken.
   claim result.update == @sent and every entry in @entries { entry.update <= @sent }
+  claim @sent_order == result.stops.map(stop => stop.id)
+
+  // All the changes share one new number, so no ack of an earlier update can settle them.
+  claim @sent == old @sent + 1 or identical(self, old self)
 
   // The driver is told of no stop without the record saying so.
   claim every stop in result.stops { @holds_as_sent(stop) }
