@@ -10,6 +10,7 @@ import server/saved_state
 import ./dispatchers
 import ./handhelds
 import ./links { Links }
+import ./routes { Route }
 import ./state { database }
 import ./wire
 
@@ -27,6 +28,23 @@ Options is cli.Cli {
   data as "--data FOLDER"
   silent_after as "--silent-after DURATION"
 }
+
+// A stop leaves a saved route only by the receipt for its cancellation, or by a cancel before it
+// went out.
+claim before state.State.set_route(saved, driver, route, _) inside state.change_route {
+  every entry in saved.route(driver).entries {
+    route.holds(entry.stop)
+      or if saved.route(driver).went_out(entry) {
+        any Route.accept_receipt(_, receipt) returned _ {
+          receipt.stop == entry.stop.id and receipt.cancellation == entry.update
+        }
+      } else {
+        Route.cancel(_, entry.stop.id) returned _
+      }
+  }
+}
+
+claim never uses saved_state.Database.change except [state.change_route]
 
 // Serves clients until a signal stops the relay.
 fn listen(

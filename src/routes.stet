@@ -63,6 +63,11 @@ pub type Route {
     }
   }
 
+  // Even a stop that's only queued isn't dropped unless it's canceled.
+  claim every method except [cancel, accept_receipt] {
+    every entry in old @entries { @holds(entry.stop) }
+  }
+
   // Only an update makes a stop count as sent.
   claim every method except [issue_update] {
     every entry in @entries {
@@ -83,8 +88,12 @@ pub type Route {
       and every entry in @entries { (old @entries).has(entry) or entry.update > old @sent }
   }
 
-spec fn Route.went_out(self, entry: Entry) -> Bool {
+pub spec fn Route.went_out(self, entry: Entry) -> Bool {
   entry.change != :added or entry.update <= @sent
+}
+
+pub spec fn Route.holds(self, stop: Stop) -> Bool {
+  any entry in @entries { entry.stop == stop }
 }
 
 spec fn Route.holds_as_sent(self, stop: Stop) -> Bool {

@@ -5,6 +5,7 @@ import server/rules
 import server/saved_state
 import server/store
 import ./routes { Name, Refusal, Route }
+import ./saved_rules
 import ./silence
 
 pub data Driver { route: Route = Route.new(), waiting_since: Moment? = none }
@@ -22,16 +23,30 @@ pub type State { drivers: store.Table<Text, Driver, store.InMemory, DriverIndexe
 pub State is store.Tables
 
 pub State is saved_state.Stored {
-  // The rules are all about one route, so Route keeps them itself.
-  fn rules(_before: State, _after: State, edit _tx: saved_state.Tx) {}
+  // These are proved of every change and never run, since they'd compare each pair of stops.
+  fn rules(before: State, after: State, edit _tx: saved_state.Tx) {
+    proved require every name: Text {
+      saved_rules.keeps_numbers(before.saved(name).route, after.saved(name).route)
+    }
+
+    proved require every name: Text {
+      saved_rules.keeps_stops_that_went_out(before.saved(name).route, after.saved(name).route)
+    }
+  }
 }
+
+spec fn State.saved(self, name: Text) -> Driver { @drivers.row(name) else Driver {} }
 
 pub const database = saved_state.Database<State>.new()
 
 // A driver needs no registering, and starts with an empty route.
 pub fn State.driver(self, name: Name) -> Driver { @drivers.get(name) else Driver {} }
 
-pub fn State.route(self, driver: Name) -> Route { @driver(driver).route }
+pub fn State.route(self, driver: Name) -> Route {
+  claim result == @saved(driver).route
+
+  @driver(driver).route
+}
 
 // The drivers who have owed an answer since that time or before, with the longest wait first.
 pub fn State.awaited_since(self, time: Moment) -> List<Text> {
@@ -40,20 +55,30 @@ pub fn State.awaited_since(self, time: Moment) -> List<Text> {
 
 pub fn State.count_awaited(self) -> Int { @drivers.all_by(it => it.waiting_since).count() }
 
+fn State.set_route(edit self, driver: Name, take route: Route, now: Moment) {
+  claim @saved(driver).route == old route and @drivers.differs_only_at(old @drivers, driver)
+
+  before = @driver(driver)
+  waiting_since = silence.waiting_since(before.waiting_since, before.route, route, now)
+  @drivers.put(driver, Driver { route, waiting_since })
+}
+
 // Edits a driver's route, and returns once that's on disk. If `apply` fails, nothing is saved.
 pub fn change_route<T: Copy + Owned, E: Copy + Owned>(
   driver: Name,
   apply: pure fn(edit Route) -> T fails E uses nothing,
 ) -> T fails E | error.Error {
   database.change(rules.no_caller(), (state, tx) => {
-    before = state.driver(driver)
-    var route = copy before.route
+    claim state.drivers.differs_only_at(old state.drivers, driver)
+    claim State.set_route called or identical(state, old state)
+
+    before = state.route(driver)
+    var route = copy before
     outcome = apply(edit route)
-    if route != before.route {
+    if route != before {
       // When room is short, only new stops are refused, so that what's owed can still be settled.
-      if route.entries.size <= before.route.entries.size { tx.allow_when_full() }
-      waiting_since = silence.waiting_since(before.waiting_since, before.route, route, tx.now)
-      state.drivers.put(driver, Driver { route, waiting_since })
+      if route.entries.size <= before.entries.size { tx.allow_when_full() }
+      state.set_route(driver, route, tx.now)
     }
 
     outcome

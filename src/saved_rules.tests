@@ -1,0 +1,43 @@
+// A rule that allowed too much would be proved too, so these try each rule on bad changes.
+import ./routes { Address, Cancellation, Stop }
+
+fn queued(address: Address = "Elm") -> Route {
+  var route = Route.new()
+  route.add(Stop { id: "a", address }, none)
+  route
+}
+
+fn sent(take route: Route) -> Route {
+  _ = route.issue_update()
+  route
+}
+
+fn acknowledged(take route: Route) -> Route {
+  route.acknowledge(route.sent)
+  route
+}
+
+fn canceled(take route: Route) -> Route {
+  route.cancel("a")
+  route
+}
+
+test "a route's numbers can't go back" {
+  expect keeps_numbers(queued(), acknowledged(sent(queued())))
+  expect not keeps_numbers(sent(queued()), Route.new())
+  expect not keeps_numbers(acknowledged(sent(queued())), sent(queued()))
+}
+
+test "a stop that went out can't be dropped, given another address or counted as unsent" {
+  before = each(sent(queued()), acknowledged(sent(queued())), canceled(sent(queued())))
+  expect not keeps_stops_that_went_out(before, each(Route.new(), sent(queued("Oak")), queued()))
+}
+
+test "a stop can leave before it goes out, or once its cancellation has" {
+  expect keeps_stops_that_went_out(queued(), canceled(queued()))
+
+  before = sent(canceled(sent(queued())))
+  var after = copy before
+  after.accept_receipt(Cancellation { stop: "a", cancellation: 2 })
+  expect after.entries == [] and keeps_stops_that_went_out(before, after)
+}
