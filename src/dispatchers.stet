@@ -63,6 +63,9 @@ fn silent_drivers(silent_after: Duration) -> List<Text> {
 }
 
 fn respond(request: Request) -> Reply {
+  // A change is confirmed only once it's on disk.
+  claim if result is :ok and request is not :watch { change_route returned _ }
+
   carry_out(request) catch e {
     match e {
       Refusal(refusal) => :error(wire.Problem { code: refusal.name, message: refusal.message })

@@ -5,7 +5,7 @@ import json { Json }
 import server/listener
 import ./links
 import ./pacing { Pacer }
-import ./routes { Cancellation, Name, Update }
+import ./routes { Cancellation, Name, Route, Update }
 import ./state { change_route, database }
 import ./wire
 
@@ -45,6 +45,9 @@ fn serve_driver(edit connection: listener.Connection) {
 }
 
 fn exchange(edit connection: listener.Connection, driver: Name) {
+  // One driver's answers never count for another.
+  claim before change_route(changed, _) { changed == driver }
+
   var pacer = Pacer.new()
   loop {
     route = database.state().route(driver)
@@ -70,6 +73,10 @@ fn send_update(edit connection: listener.Connection, edit pacer: Pacer, driver: 
 }
 
 fn record_answer(edit pacer: Pacer, driver: Name, message: Message) {
+  // It records just what the handheld said. In particular, an ack isn't a receipt.
+  claim before Route.accept_receipt(_, receipt) { message is :receipt(given) and given == receipt }
+  claim before Route.acknowledge(_, update) { message is :ack(given) and given.update == update }
+
   match message {
     :hello(_) => fail wire.bad_message("a connection has just one hello")
     :ack(Ack { update }) => {

@@ -46,6 +46,17 @@ claim before state.State.set_route(saved, driver, route, _) inside state.change_
 
 claim never uses saved_state.Database.change except [state.change_route]
 
+// Only a handheld's answer can confirm anything.
+claim never uses Route.accept_receipt except [handhelds.record_answer]
+claim never uses Route.acknowledge except [handhelds.record_answer]
+
+// An update is sent only once the change that issued it is on disk.
+claim before wire.send<handhelds.Notice>(_, notice) inside handhelds.serve {
+  if notice is :update(update) {
+    last state.change_route<routes.Update> returned saved and saved == update
+  }
+}
+
 // Serves clients until a signal stops the relay.
 fn listen(
   clients: Literal,

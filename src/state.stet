@@ -68,6 +68,8 @@ pub fn change_route<T: Copy + Owned, E: Copy + Owned>(
   driver: Name,
   apply: pure fn(edit Route) -> T fails E uses nothing,
 ) -> T fails E | error.Error {
+  claim if succeeds { saved_state.Database.change returned _ }
+
   database.change(rules.no_caller(), (state, tx) => {
     claim state.drivers.differs_only_at(old state.drivers, driver)
     claim State.set_route called or identical(state, old state)
