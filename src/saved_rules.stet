@@ -2,6 +2,7 @@
 // whether or not it uses Route's methods. So they read only the record, and share no code with
 // those.
 import ./routes { Route }
+import ./state { Driver }
 
 // If the count of updates went back, a stop that went out would look unsent, and an old answer
 // could pass for a new one.
@@ -20,4 +21,18 @@ pub fn keeps_stops_that_went_out(before: Route, after: Route) -> Bool {
     )
     not went_out or can_be_confirmed or is_kept
   })
+}
+
+// Only an answer from the handheld starts a wait again, so no dispatcher can hide a silent driver.
+pub fn keeps_waiting(before: Driver, after: Driver) -> Bool {
+  has_ack = after.route.acknowledged > before.route.acknowledged
+  has_receipt = before.route.entries.any(was => {
+    was.change == :canceled and not after.route.entries.any(now => now.stop == was.stop)
+  })
+
+  before.waiting_since is none
+    or after.waiting_since is none
+    or after.waiting_since == before.waiting_since
+    or has_ack
+    or has_receipt
 }

@@ -41,3 +41,17 @@ test "a stop can leave before it goes out, or once its cancellation has" {
   after.accept_receipt(Cancellation { stop: "a", cancellation: 2 })
   expect after.entries == [] and keeps_stops_that_went_out(before, after)
 }
+
+test "a wait can start again only after an answer" {
+  before = Driver { route: sent(canceled(sent(queued()))), waiting_since: Moment.epoch() }
+  var after = Driver { ..before, waiting_since: Moment.from_seconds(1) }
+  expect keeps_waiting(before, before) and not keeps_waiting(before, after)
+
+  if each(true, false) {
+    after.route.acknowledge(1)
+  } else {
+    after.route.accept_receipt(Cancellation { stop: "a", cancellation: 2 })
+  }
+
+  expect keeps_waiting(before, after)
+}

@@ -32,10 +32,24 @@ pub State is saved_state.Stored {
     proved require every name: Text {
       saved_rules.keeps_stops_that_went_out(before.saved(name).route, after.saved(name).route)
     }
+
+    proved require every name: Text {
+      if before.is_awaited_if_owed(name) { after.is_awaited_if_owed(name) }
+    }
+
+    proved require every name: Text {
+      saved_rules.keeps_waiting(before.saved(name), after.saved(name))
+    }
   }
 }
 
 spec fn State.saved(self, name: Text) -> Driver { @drivers.row(name) else Driver {} }
+
+spec fn State.is_awaited_if_owed(self, name: Text) -> Bool {
+  (@saved(name).waiting_since is none) == @saved(name).route.is_settled()
+}
+
+pub proof fn new_state_awaits_nobody(name: Text) { claim State {}.is_awaited_if_owed(name) }
 
 pub const database = saved_state.Database<State>.new()
 
@@ -50,6 +64,10 @@ pub fn State.route(self, driver: Name) -> Route {
 
 // The drivers who have owed an answer since that time or before, with the longest wait first.
 pub fn State.awaited_since(self, time: Moment) -> List<Text> {
+  claim every name: Text {
+    result.has(name) == (@saved(name).waiting_since is some(since) and since <= time)
+  }
+
   @drivers.all_by(it => it.waiting_since).through(time).keys()
 }
 
