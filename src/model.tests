@@ -1,6 +1,10 @@
-// Plays a dispatcher, a bad link and a handheld against one Route, and compares it with a plain
-// model of the spec.
+// Plays a dispatcher, a bad link and a handheld against one Route, its Pacer and the wait behind
+// reports of silence, and compares them with a plain model of the spec.
+import ./pacing { Pacer }
 import ./routes { Address, Cancellation, Name, Route, Stop, Update }
+import ./silence
+
+const retry_delays = [5s, 10s, 20s, 40s, 1m]
 
 type Id = a | b | c  // With only three, steps often name the same stop.
 type Street = elm | oak
@@ -14,11 +18,30 @@ type Step =
   | deliver_update
   | deliver_answer(u8)  // Any answer so far, so they come late, twice, out of order or never.
   | round_trip
+  | send_when_due
+  | wait(seconds: u8)
+  | reconnect
 
 type Answer = ack(Int) | receipt(Cancellation)
 
+// The last update on the current connection.
+data Attempt { update: Int, at: Duration, retries: Int, is_acknowledged: Bool = false }
+
 type World {
+  // The code under test.
   route: Route = Route.new(),
+  saved: Route = Route.new(),
+  pacer: Pacer = Pacer.new(),
+  waiting_since: Moment? = none,
+
+  // The model.
+  elapsed: Duration = 0s,
+  issued: Int = 0,
+  answered: Int = 0,
+  issued_plan: List<Stop> = [],
+  is_exposed_changed: Bool = false,  // a stop that went out was canceled or restored since then
+  attempt: Attempt? = none,
+  owed_since: Duration? = none,
   plan: List<Stop> = [],             // what the dispatcher wants
   exposed: Map<Text, Stop> = Map(),  // the stops that went out, and have no valid receipt
   asked: Map<Text, Int> = Map(),     // the cancellations that went out, and still stand
@@ -30,6 +53,34 @@ type World {
 fn name_of(id: Id?) -> Name? { Name((try id).name) }
 
 fn World.plans(self, id: Str) -> Bool { @plan.any(stop => stop.id == id) }
+
+fn World.clock(self) -> MonotonicTime { Clock.monotonic() + @elapsed }
+
+fn World.has_news(self) -> Bool { @plan != @issued_plan or @is_exposed_changed }
+
+fn World.is_owed(self) -> Bool { @has_news() or @answered < @issued or not @asked.is_empty() }
+
+fn World.oldest_owed(self) -> Int {
+  min(@answered + 1, @asked.values().min() else Int.max_value())
+}
+
+fn World.time_until_due(self) -> Duration? {
+  attempt = @attempt else return if @issued > 0 or @has_news() { 0s } else { none }
+  if attempt.is_acknowledged and @has_news() { return 0s }
+  if attempt.is_acknowledged and not @is_owed() { return none }
+  max(attempt.at + retry_delays[min(attempt.retries, 4)] - @elapsed, 0s)
+}
+
+// Follows each change to the route, as a save does.
+fn World.save(edit self) {
+  if @route != @saved {
+    now = Moment.epoch() + @elapsed
+    @waiting_since = silence.waiting_since(@waiting_since, @saved, @route, now)
+    @saved = @route
+  }
+
+  @owed_since = if @is_owed() { @owed_since else @elapsed } else { none }
+}
 
 fn World.put_in_plan(edit self, stop: Stop, before: Name?) {
   if before == stop.id { return }
@@ -47,6 +98,7 @@ fn World.add(edit self, stop: Stop, before: Name?) {
   @route.add(stop, before)
   @put_in_plan(stop, before)
   @asked.swap_remove(stop.id)
+  if @exposed.has(stop.id) { @is_exposed_changed = true }
 }
 
 fn World.move(edit self, id: Name, before: Name?) {
@@ -67,18 +119,46 @@ fn World.cancel(edit self, id: Name) {
   }
 
   @route.cancel(id)
+  if @plans(id) and @exposed.has(id) { @is_exposed_changed = true }
   @plan.retain(stop => stop.id != id)
 }
 
 fn World.send(edit self) {
   update = @route.issue_update()
-  expect update.stops == @plan
+  @pacer.note_sent(update.update, @clock())
+
+  // However many changes there were, they make one new update.
+  is_new = @has_news()
+  if is_new { @issued += 1 }
+  expect update.update == @issued and update.stops == @plan
   expect update.cancellations.map(sent => Text(sent.stop)).sorted()
     == @exposed.keys().filter(id => not @plans(id)).sorted()
 
   for stop in update.stops { @exposed[stop.id] = stop }
   for sent in update.cancellations { @asked[sent.stop] = sent.cancellation }
   @in_flight.push_back(update)
+  @issued_plan = @plan
+  @is_exposed_changed = false
+
+  retries = if @attempt is some(last) and not (is_new and last.is_acknowledged) {
+    last.retries + 1
+  } else {
+    0
+  }
+
+  @attempt = Attempt { update: @issued, at: @elapsed, retries }
+  @save()
+}
+
+fn World.send_when_due(edit self) {
+  @elapsed += @pacer.time_until_due(@route, @clock()) else return
+  @send()
+}
+
+fn World.reconnect(edit self) {
+  @pacer = Pacer.new()
+  @attempt = none
+  @in_flight = Deque()
 }
 
 // This handheld lets go of a stop only when it's told to cancel it.
@@ -95,8 +175,14 @@ fn World.deliver_update(edit self) {
 }
 
 fn World.deliver_answer(edit self, index: Int) {
+  oldest = @oldest_owed()
   match copy @answers[index] {
-    :ack(update) => @route.acknowledge(update)
+    :ack(update) => {
+      @route.acknowledge(update)
+      @pacer.note_ack(update)
+      @answered = max(@answered, update)
+      if edit @attempt is some(last) and last.update == update { last.is_acknowledged = true }
+    }
     :receipt(receipt) => {
       @route.accept_receipt(receipt)
       if @asked.get(receipt.stop) == receipt.cancellation {
@@ -105,11 +191,13 @@ fn World.deliver_answer(edit self, index: Int) {
       }
     }
   }
+
+  if @oldest_owed() > oldest { @owed_since = @elapsed }
+  @save()
 }
 
-fn World.round_trip(edit self) {
+fn World.deliver_everything(edit self) {
   first_new = @answers.size
-  @send()
   while not @in_flight.is_empty() { @deliver_update() }
   for index in first_new..@answers.size { @deliver_answer(index) }
 }
@@ -126,8 +214,16 @@ fn World.run(edit self, step: Step) {
     :deliver_answer(pick) => if not @answers.is_empty() {
       @deliver_answer(Int(pick) % @answers.size)
     }
-    :round_trip => @round_trip()
+    :round_trip => {
+      @send()
+      @deliver_everything()
+    }
+    :send_when_due => @send_when_due()
+    :wait(seconds) => @elapsed += 1s * Int(seconds)
+    :reconnect => @reconnect()
   }
+
+  @save()
 }
 
 fn World.check(self) {
@@ -136,6 +232,10 @@ fn World.check(self) {
   expect recorded.sorted_by(stop => stop.id[..]) == expected.sorted_by(stop => stop.id[..])
   expect @handheld.all(stop => recorded.has(stop))
   if @route.is_settled() { expect @handheld == @plan }
+
+  expect @route.is_settled() == not @is_owed()
+  expect @pacer.time_until_due(@route, @clock()) == @time_until_due()
+  expect @waiting_since == @owed_since.map(since => Moment.epoch() + since)
 }
 
 test "the record covers all that the driver has, and one round trip settles it" (
@@ -147,6 +247,12 @@ test "the record covers all that the driver has, and one round trip settles it" 
     world.check()
   }
 
-  world.round_trip()
+  // The van is in reach now, and the relay sends only when the pacer says so.
+  in_reach_at = world.elapsed
+  world.send_when_due()
+  world.deliver_everything()
+  world.check()
+  expect world.elapsed - in_reach_at <= 1m
   expect world.route.is_settled() and world.handheld == world.plan
+  expect world.time_until_due() is none and world.waiting_since is none
 }
