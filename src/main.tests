@@ -2,8 +2,8 @@
 import tasks
 import server/scenarios { close, power_loss, set_disk_fault, start, wait, write_bytes }
 import ./players {
-  ack, add, add_request, cancel, cancel_request, dial, heard, hello, ok, receipt, record, say, show,
-  with_relay,
+  ack, add, add_request, addresses, cancel, cancel_request, dial, heard, hello, ok, receipt, record,
+  say, show, with_relay,
 }
 
 // ## Dispatchers
@@ -283,5 +283,69 @@ test "a driver who fell silent before a restart is reported at once" with scenar
     wait(3m)
     start([])
     expect say("watcher", `{"type":"watch"}`).lines() == [ok, `{"type":"silent","drivers":["ann"]}`]
+  })
+}
+
+test "--silent-after sets how long a driver may owe an answer" with scenarios {
+  with_relay(() => {
+    seconds = each(10, 300)
+    start(addresses + ["--silent-after", "{seconds}s"])
+    expect say("watcher", `{"type":"watch"}`) == ok
+    add("ann", "a")
+    expect alerts(1s * (seconds - 1)) == ""
+    expect alerts(2s) == `{"type":"silent","drivers":["ann"]}`
+  })
+}
+
+test "every watcher is told of every silent driver, with the longest wait first" with scenarios {
+  with_relay(() => {
+    expect say("watcher", `{"type":"watch"}`) == ok
+
+    // Cy's van never connects, Ann's never answers, and Bo's acks but sends no receipt.
+    for driver in ["cy", "ann", "bo"] {
+      add(driver, "a")
+      wait(10s)
+    }
+
+    expect hello("ann", "ann") == "1: a" and hello("bo", "bo") == "1: a"
+    cancel("bo", "a")
+    expect ack("bo", 1) == "2: -a/2" and ack("bo", 2) == ""
+
+    expect alerts(2m) == `{"type":"silent","drivers":["cy"]}`
+    expect alerts(2m) == `{"type":"silent","drivers":["cy","ann"]}`
+    all_three = `{"type":"silent","drivers":["cy","ann","bo"]}`
+    expect alerts(2m) == all_three
+    expect say("latecomer", `{"type":"watch"}`).lines() == [ok, all_three]
+
+    _ = ack("ann", 1)
+    two_left = `{"type":"silent","drivers":["cy","bo"]}`
+    expect alerts(2s) == two_left and write_bytes("latecomer", "", 2s).bytes() == "{two_left}\n"
+
+    // Nothing is owed for a stop that vanished.
+    cancel("cy", "a")
+    expect alerts(2s) == `{"type":"silent","drivers":["bo"]}`
+  })
+}
+
+test "drivers who fall silent at the same moment are all reported" with scenarios {
+  with_relay(() => {
+    drivers = ["ann", "bo", "cy"]
+    replies =
+      simulate(only: [], () => tasks.map(drivers, driver => say(driver, add_request(driver, "a"))))
+    expect replies == [ok, ok, ok]
+    wait(2m)
+    report = say("watcher", `{"type":"watch"}`)
+    expect drivers.all(driver => report.contains("\"{driver}\""))
+  })
+}
+
+test "time while the relay is down counts toward a driver's silence" with scenarios {
+  with_relay(() => {
+    add("ann", "a")
+    power_loss()
+    wait(100s)
+    start([])
+    expect say("watcher", `{"type":"watch"}`) == ok and alerts(15s) == ""
+    expect alerts(10s) == `{"type":"silent","drivers":["ann"]}`
   })
 }

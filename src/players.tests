@@ -9,12 +9,15 @@ pub const ok = `{"type":"ok"}`
 
 const handheld_port = 7002
 
+pub const addresses: List<Text> = [
+  "--dispatchers",
+  "127.0.0.1:8090",
+  "--handhelds",
+  "127.0.0.1:{handheld_port}",
+]
+
 pub fn with_relay(scene: fn()) {
-  scenarios.run(
-    main.main,
-    settings: ["--dispatchers", "127.0.0.1:8090", "--handhelds", "127.0.0.1:{handheld_port}"],
-    scene,
-  )
+  scenarios.run(main.main, settings: addresses.map(word => word[..]), scene)
 }
 
 // Sends a line on the named connection, and returns what arrives within a second.
