@@ -37,6 +37,21 @@ test "a route holds 1,000 stops" {
   expect route.add(stop("a"), none) succeeds
 }
 
+test "a stop that's being canceled counts toward the 1,000 until its receipt" {
+  var route = route_of(List.filled_by(1000, n => Name("{n}")))
+  _ = route.issue_update()
+  route.cancel("7")
+  route.cancel("8")
+  receipts = route.issue_update().cancellations
+  expect route.add(stop("a"), none) fails :route_full
+
+  // Withdrawing a cancellation takes no more room.
+  expect route.add(stop("8"), none) succeeds
+  for receipt in receipts { route.accept_receipt(receipt) }
+  expect route.add(stop("a"), none) succeeds
+  expect route.add(stop("b"), none) fails :route_full
+}
+
 fn Route.statuses(self) -> List<Status> { @entries.map(entry => @status_of(entry)) }
 
 test "changes that pile up go out as one update" {

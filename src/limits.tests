@@ -1,0 +1,85 @@
+// The limits on what a client may send, and on how long it may stall.
+import server/scenarios { connect_to, wait, write_bytes }
+import ./players { ack, add, add_request, dial, heard, hello, ok, record, say, with_relay }
+
+// Opens the connection "client", at each of the points where the relay waits for a line.
+fn open_each_client() {
+  match each(0..4) {
+    0 => connect_to("client", scenarios.port)
+    1 => expect say("client", `{"type":"watch"}`) == ok
+    2 => dial("client")
+    else => expect hello("client", "ann") == ""
+  }
+}
+
+test "a line that stalls for a minute closes its connection, with no reply" with scenarios {
+  with_relay(() => {
+    open_each_client()
+    expect not write_bytes("client", `{"type":`, 59s).is_closed()
+    last_words = write_bytes("client", "", 2s)
+    expect last_words.is_closed() and last_words.bytes().is_empty()
+  })
+}
+
+test "retries don't keep a stalled link open" with scenarios {
+  with_relay(() => {
+    add("ann", "a")
+    expect hello("van", "ann") == "1: a"
+    _ = write_bytes("van", `{"type":"ack",`, 1s)
+    wait(57s)
+    expect not write_bytes("van", "", 1s).is_closed()
+    expect write_bytes("van", "", 4s).is_closed()
+    expect hello("van", "ann") == "1: a"
+  })
+}
+
+test "a client may be quiet between lines for as long as it likes" with scenarios {
+  with_relay(() => {
+    add("bo", "a")
+    expect hello("van", "ann") == ""
+    wait(24h, jumps: 10)
+    add("ann", "a")
+    expect heard("van") == "1: a"
+  })
+}
+
+test "a blocked write is given up after a minute, and the update is still owed" with scenarios {
+  with_relay(() => {
+    // This route is more than the link's buffer holds.
+    for n in 0..200 {
+      expect say("desk", add_request("ann", "{n}", "x".repeat(500))) == ok
+    }
+
+    dial("van")
+    _ = write_bytes("van", `{"type":"hello","driver":"ann"}` + "\n", 0s)
+
+    is_in_time = each(true, false)
+    wait(if is_in_time { 58s } else { 62s })
+    arrived = write_bytes("van", "", 1s)
+    expect arrived.bytes().ends_with("\n") == is_in_time and arrived.is_closed() != is_in_time
+    expect hello("again", "ann").ends_with("198 199") and ack("again", 1) == ""
+    expect record("ann").ends_with("199:acknowledged")
+  })
+}
+
+test "a line may have 8,192 bytes, and no more" with scenarios {
+  with_relay(() => {
+    expect say("desk", add_request("ann", "a").pad_end(8192)) == ok
+    last_words = write_bytes("other", add_request("ann", "b").pad_end(8193) + "\n", 1s)
+    expect last_words.is_closed() and last_words.bytes().is_empty()
+    expect record("ann") == "a:queued"
+  })
+}
+
+test "a name may have 64 bytes and an address 500, even if every one is escaped" with scenarios {
+  with_relay(() => {
+    x = `\u0078`
+    expect say("desk", add_request(x.repeat(64), x.repeat(64), x.repeat(500))) == ok
+    too_long = each(
+      add_request(x.repeat(65), "a"),
+      add_request("ann", x.repeat(65)),
+      add_request("ann", "a", x.repeat(501)),
+    )
+    expect say("desk", too_long).contains(`"code":"bad_message"`)
+  })
+}
