@@ -2,11 +2,12 @@
 import json
 import tasks
 import server/scenarios {
-  checkpoint, connect_to, kill, power_loss, send_sigterm, start, wait, write_bytes,
+  checkpoint, connect_to, kill, main_host, power_loss, send_sigterm, set_disk_fault, start, wait,
+  write_bytes,
 }
 import ./handhelds
 import ./players {
-  ack, add, add_request, cancel, cancel_request, dial, hello, ok, receipt, record, say, show,
+  ack, add, add_request, cancel, cancel_request, dial, heard, hello, ok, receipt, record, say, show,
   with_relay,
 }
 
@@ -42,6 +43,91 @@ test "a stop that went out just before a crash still needs its cancellation" wit
     redial_desk()
     cancel("ann", "a")
     expect hello("van", "ann") == "2: -a/2"
+  })
+}
+
+test "a change whose sync fails is maybe_saved, and isn't shown or sent" with scenarios {
+  with_relay(() => {
+    add("ann", "a")
+    expect hello("van", "ann") == "1: a" and ack("van", 1) == ""
+    set_disk_fault(:error)
+    expect say("desk", cancel_request("ann", "a")).contains(`"code":"maybe_saved"`)
+    expect record("ann") == "a:acknowledged" and heard("van") == ""
+
+    set_disk_fault(:ok)
+    wait(10s)
+    if each(true, false) {
+      power_loss()
+      start([])
+      redial_desk()
+    }
+
+    expect record("ann") == "a:acknowledged"
+    cancel("ann", "a")
+    expect hello("van", "ann") == "2: -a/2"
+  })
+}
+
+test "a receipt that can't be saved is asked for again" with scenarios {
+  with_relay(() => {
+    add("ann", "a")
+    _ = hello("van", "ann")
+    cancel("ann", "a")
+    expect ack("van", 1) == "2: -a/2" and ack("van", 2) == ""
+    set_disk_fault(:error)
+    expect receipt("van", "a", 2) == "try_later" and record("ann") == "a:canceling"
+
+    set_disk_fault(:ok)
+    wait(10s)
+    expect hello("van", "ann") == "2: -a/2"
+    expect receipt("van", "a", 2) == "" and record("ann") == ""
+  })
+}
+
+// The store may have a little room left in its files, so this adds stops until one is refused.
+fn fill_disk() {
+  main_host().edit_disk(disk => { disk.free_bytes = 0 })
+  for n in 0..200 {
+    reply = say("desk", add_request("filler", "{n}", "x".repeat(500)))
+    if reply.contains(`"code":"not_saved"`) { return }
+    expect reply == ok
+  }
+
+  panic("the disk never filled")
+}
+
+test "on a full disk, new stops are refused, and what's owed can still be settled" with scenarios {
+  with_relay(() => {
+    for stop in ["a", "b", "c"] { add("ann", stop) }
+    fill_disk()
+    expect say("desk", add_request("ann", "d")).contains(`"code":"not_saved"`)
+
+    expect hello("van", "ann") == "1: a b c"
+    cancel("ann", "a")
+    expect say("desk", `{"type":"move","driver":"ann","stop":"b"}`) == ok
+    expect ack("van", 1) == "2: c b -a/2" and ack("van", 2) == "" and receipt("van", "a", 2) == ""
+
+    power_loss()
+    start([])
+    redial_desk()
+    expect record("ann") == "c:acknowledged b:acknowledged"
+  })
+}
+
+test "an update that's too large for a full disk's reserve goes out once there's room"
+    with scenarios {
+  with_relay(() => {
+    for n in 0..300 {
+      expect say("desk", add_request("ann", "{n}", "x".repeat(500))) == ok
+    }
+
+    fill_disk()
+    expect hello("van", "ann") == "try_later" and record("ann").ends_with("299:queued")
+
+    main_host().edit_disk(disk => { disk.free_bytes = 1_000_000_000 })
+    wait(10s)
+    expect hello("van", "ann").ends_with("298 299")
+    add("ann", "a")
   })
 }
 

@@ -96,7 +96,7 @@ pub fn change_route<T: Copy + Owned, E: Copy + Owned>(
     var route = copy before
     outcome = apply(edit route)
     if route != before {
-      // When room is short, only new stops are refused, so that what's owed can still be settled.
+      // When room is short, new stops are refused first, and the store's reserve goes to the rest.
       if route.entries.size <= before.entries.size { tx.allow_when_full() }
       state.set_route(driver, route, tx.now)
     }
