@@ -1,5 +1,6 @@
 // Runs the built relay on real sockets and a real disk, with a fleet of vans whose links drop, a
-// van that's stuck on the largest route, and a shutdown while cancellations are owed.
+// van that's stuck on the largest route, a shutdown while cancellations are owed, and a run that's
+// short of memory.
 import exec
 import json
 import net
@@ -34,7 +35,11 @@ fn about(kind: Str, driver: Str) -> json.Writer {
   json.object().put("type", kind).put("driver", driver)
 }
 
-fn start_relay(dispatchers: net.Port, handhelds: net.Port) -> exec.Child {
+fn start_relay(
+  dispatchers: net.Port,
+  handhelds: net.Port,
+  settings: List<exec.EnvVar> = [],
+) -> exec.Child {
   program = Env.get("PROGRAM") else panic("PROGRAM isn't set")
   command = exec.any_program(program, [
     "--dispatchers",
@@ -42,7 +47,7 @@ fn start_relay(dispatchers: net.Port, handhelds: net.Port) -> exec.Child {
     "--handhelds",
     "127.0.0.1:{handhelds}",
   ])
-  :started(relay) = exec.start(command, exec.Start { output: :pipe, error: :inherit })
+  :started(relay) = exec.start(command, exec.Start { output: :pipe, error: :inherit, settings })
     else panic("the relay didn't start")
 
   output = Exec.stream(relay, :output) else panic("its output is a pipe")
@@ -113,6 +118,21 @@ fn settle(dispatchers: net.Port, handhelds: net.Port, driver: Str, stops: Int, c
   panic("{driver} never settled")
 }
 
+// Adds stops for other drivers until the relay has no memory for one.
+fn fill_memory(dispatchers: net.Port, prefix: Str) {
+  var desk = Client.new(dispatchers)
+  for n in 0..100_000 {
+    request = about("add", "{prefix}-{n / stops_each}").put("stop", n.zero_pad(64))
+    desk.send(request.put("address", "x".repeat(500)).finish())
+    reply = desk.receive()
+    if reply.at("type").text() == "ok" { continue }
+    if reply.at("code").text() == "not_saved" { return }
+    panic("a stop was refused for another reason")
+  }
+
+  panic("the memory never filled")
+}
+
 fn main() {
   dispatchers = settings.port("PORT") else panic("PORT isn't set")
   handhelds = net.Port.of(Int(dispatchers) + 1) else panic("there's no port after PORT")
@@ -132,4 +152,14 @@ fn main() {
   )
   settle(dispatchers, handhelds, stuck_driver, largest_route, 0)
   stop_relay(second_run)
+
+  // Once new stops are refused, a van can still be sent its update, and confirm it. The runtime
+  // asks for a limit of at least eight times the size of the program.
+  short_run =
+    start_relay(dispatchers, handhelds, [exec.EnvVar { name: "STET_MEMORY", value: "64M" }])
+  plan_then_cancel(dispatchers, handhelds, "late")
+  tasks.each_index(8, n => fill_memory(dispatchers, "filler-{n}"))
+  Client.new(dispatchers).request(about("cancel", "late").put("stop", "1").finish())
+  settle(dispatchers, handhelds, "late", stops_each / 2 - 1, stops_each / 2 + 1)
+  stop_relay(short_run)
 }
