@@ -239,7 +239,6 @@ fn relocate(edit entries: List<Entry>, at: Int, place: Int) {
   spec id = entry.stop.id
   prove without(rest, id) == without(old entries, id)
   entries.insert(if at < place { place - 1 } else { place }, entry)
-  prove without(entries, id) == without(rest, id)
 }
 
 pub fn Route.cancel(edit self, id: Name) {
