@@ -300,6 +300,13 @@ pub fn Route.issue_update(edit self) -> Update {
   // The driver is told of no stop without the record saying so.
   claim every stop in result.stops { @holds_as_sent(stop) }
 
+  // It cancels only what the record does, so the driver never hears of a stop that vanished.
+  claim every sent in result.cancellations {
+    any entry in @entries {
+      entry.stop.id == sent.stop and entry.update == sent.cancellation
+    }
+  }
+
   // It never lists a canceled stop, or cancels a planned one.
   claim every entry in @entries {
     if entry.change == :canceled {
