@@ -41,15 +41,35 @@ Each has the whole route in driving order, and every cancellation that has no re
 While an answer is missing, the update is sent again after 5 s, 10 s, 20 s, 40 s and then every minute, with any newer changes merged in. When a link drops, or after an `error`, the handheld connects again and reads only the new connection, on which the latest update is sent at once. The relay sends nothing while nothing is owed, so a handheld should use TCP keepalive to notice a dead link.
 
 ## What's proved
-These are proved of one route's record, in src/routes.stet:
-- Every stop in an update is recorded as having gone out, and nothing but a receipt takes such a stop off the record.
+The proofs take the store's word that it saves and indexes rows correctly.
+
+Of one route's record (src/routes.stet):
+- Every stop in an update is recorded as having gone out. Nothing but a receipt takes such a stop off the record, and nothing changes its address.
 - A receipt removes a stop exactly when it names that stop's current cancellation, and that cancellation has been sent. A new cancellation's number is above that of every update so far, so an old receipt can't confirm it.
-- Canceling a stop that went out leaves a cancellation. Canceling one that didn't removes it. Other stops are left alone.
-- Each update has every planned stop and every unconfirmed cancellation, and doesn't list a canceled stop or cancel a planned one.
-- A route isn't called settled while it has an unacknowledged stop or an unconfirmed cancellation.
+- `add`, `move` and `cancel` are refused exactly when a stop or a place is unknown, a stop is already planned or is being canceled at another address, or there's no room. A stop that's being canceled counts as unknown for `move` and `before`. A refusal changes nothing.
+- An added or moved stop goes where it was asked for, and the other stops keep their order. A route never grows beyond 1,000 stops, counting those being canceled.
+- Canceling a stop that went out leaves a cancellation. Canceling one that didn't removes it.
+- An update has exactly the planned stops, in their order, and exactly the unconfirmed cancellations. However many changes it carries, they take one number.
+- A route is settled exactly when its latest update is acknowledged and listed just its stops, in their order, with no change since and no receipt missing.
+
+Of every change to the saved routes, whatever code makes it (src/state.stet, src/saved_rules.stet and src/main.stet):
+- A stop leaves a saved route only by the receipt for its cancellation, or by a cancel before it went out. A route's update numbers never go back, and a change touches one driver's route alone.
+- A driver has a `waiting_since` exactly when their route isn't settled, and only an ack or a receipt starts it again. The search for silent drivers finds just those who have waited since the time that it's given, or before.
+
+Of timing (src/pacing.stet and src/silence.stet):
+- Whenever a route isn't settled, an update falls due: at once on a new connection, and otherwise within a minute of the last one. While an update has no ack, the next on that connection isn't due for at least 5 seconds.
+- The wait for a driver doesn't start again until the oldest update that they owe an answer for is confirmed, with its cancellations.
+
+Of the connections (src/dispatchers.stet, src/handhelds.stet and src/main.stet):
+- A dispatcher's change gets `ok`, and a handheld is sent an update, only after a save has succeeded, and the update is the one that the save returned. That the save makes the right change is only tested.
+- An ack or a receipt is recorded only from a handheld's message of that kind, with the values in it. A connection changes just one driver's route.
 
 ## What's only tested
-- The order of the stops, and that a handheld ends up with the planned route, against a plain model over a link that loses and repeats messages (src/model.tests).
-- The messages, retries, reports of silent drivers, and that a stuck van holds up nobody, by running the whole program on a simulated network (src/main.tests).
-- That an update is saved before it's sent, and that what's owed outlasts a shutdown, a crash, a power failure or a bad disk (src/recovery.tests).
-- The built program, with 200 vans, the largest route and a restart (test/fleet.stet).
+- The exact retry times, when the wait for a driver does start again, and that a handheld ends up with the planned route, against a plain model over a link that loses and repeats messages and reconnects (src/model.tests).
+- By running the whole program on a simulated network (src/main.tests): reading and writing the messages, passing a request to the right route, which refusal it gets, sending an update when it falls due, telling watchers after `--silent-after`, and that a stuck van holds up nobody.
+- The limits on sizes, stalled lines and blocked writes (src/limits.tests).
+- That what's owed outlasts a shutdown, a crash, a power failure or a bad disk, and what can still be done on a full one (src/recovery.tests).
+- The built program, with 200 vans, the largest route, a restart and full memory (test/fleet.stet).
+
+## What's checked at run time
+Names and addresses are checked for size as they're read. A route that's read from disk is checked for a repeated stop and for impossible update numbers. The rules about changes are proved, so they aren't checked again.
