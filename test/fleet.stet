@@ -161,5 +161,11 @@ fn main() {
   tasks.each_index(8, n => fill_memory(dispatchers, "filler-{n}"))
   Client.new(dispatchers).request(about("cancel", "late").put("stop", "1").finish())
   settle(dispatchers, handhelds, "late", stops_each / 2 - 1, stops_each / 2 + 1)
+
+  // A route's first update makes its saved row larger, so these need the store's reserve.
+  for n in 0..20 {
+    settle(dispatchers, handhelds, "filler-0-{n}", stops_each, 0)
+  }
+
   stop_relay(short_run)
 }
