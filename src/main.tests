@@ -2,8 +2,8 @@
 import tasks
 import server/scenarios { close, power_loss, set_disk_fault, start, wait, write_bytes }
 import ./players {
-  ack, add, add_request, addresses, cancel, cancel_request, dial, heard, hello, ok, receipt, record,
-  say, show, with_relay,
+  ack, add, add_request, addresses, cancel, cancel_request, dial, greet, heard, hello, ok,
+  open_stalled, receipt, record, say, show, with_relay,
 }
 
 // ## Dispatchers
@@ -223,6 +223,18 @@ test "a link that stalls in the middle of a line still gets its retry" with scen
     _ = write_bytes("van", `{"type":"ack",`, 1s)
     expect heard("van", 5s) == "1: a"
     expect say("van", `"update":1}`) == "" and record("ann") == "a:acknowledged"
+  })
+}
+
+test "a hello that turns up late on an abandoned link doesn't take over" with scenarios {
+  with_relay(() => {
+    add("ann", "a")
+    open_stalled("abandoned")
+    expect hello("van", "ann") == "1: a" and ack("van", 1) == ""
+
+    expect greet("abandoned", "ann") == ""
+    add("ann", "b")
+    expect heard("van") == "2: a b"
   })
 }
 

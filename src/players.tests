@@ -67,9 +67,19 @@ pub fn describe(lines: Str) -> Text {
 
 pub fn dial(link: Str) { connect_to(link, handheld_port) }
 
+// Opens a link, and sends nothing on it yet. After `dial` alone, it opens with the first write.
+pub fn open_stalled(link: Str) {
+  dial(link)
+  expect heard(link) == ""
+}
+
+pub fn greet(link: Str, driver: Str) -> Text {
+  describe(say(link, "\{\"type\":\"hello\",\"driver\":\"{driver}\"}"))
+}
+
 pub fn hello(link: Str, driver: Str) -> Text {
   dial(link)
-  describe(say(link, "\{\"type\":\"hello\",\"driver\":\"{driver}\"}"))
+  greet(link, driver)
 }
 
 pub fn ack(link: Str, update: Int) -> Text {
