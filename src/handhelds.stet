@@ -3,7 +3,7 @@
 import error
 import json { Json }
 import server/listener
-import ./links
+import ./links { Links }
 import ./pacing { Pacer }
 import ./routes { Cancellation, Name, Route, Update }
 import ./state { change_route, database }
@@ -37,11 +37,12 @@ pub fn serve(edit connection: listener.Connection) {
 }
 
 fn serve_driver(edit connection: listener.Connection) {
+  number = Links.next_number()
   connection.mark_idle()
   :hello(Hello { driver }) = wire.parse<Message>(connection.read_line(wire.max_line_size))
     else fail wire.bad_message("the first message has to be a hello")
 
-  links.until_replaced(driver, () => exchange(edit connection, driver))
+  links.until_replaced(driver, number, () => exchange(edit connection, driver))
 }
 
 fn exchange(edit connection: listener.Connection, driver: Name) {
