@@ -1,6 +1,6 @@
 // These tests run the real main on a simulated network, disk and clock, and play its clients.
 import tasks
-import server/scenarios { close, power_loss, set_disk_fault, start, wait, write_bytes }
+import server/scenarios { close, move_clock, power_loss, set_disk_fault, start, wait, write_bytes }
 import ./players {
   ack, add, add_request, addresses, cancel, cancel_request, dial, greet, heard, hello, ok,
   open_stalled, receipt, record, say, show, with_relay,
@@ -359,5 +359,19 @@ test "time while the relay is down counts toward a driver's silence" with scenar
     start([])
     expect say("watcher", `{"type":"watch"}`) == ok and alerts(15s) == ""
     expect alerts(10s) == `{"type":"silent","drivers":["ann"]}`
+  })
+}
+
+test "a silent driver is still reported when a fast clock is put right" with scenarios {
+  with_relay(() => {
+    move_clock(24h)
+    add("ann", "a")
+    wait(3m)
+    expect say("watcher", `{"type":"watch"}`).lines() == [ok, `{"type":"silent","drivers":["ann"]}`]
+
+    move_clock(-24h)
+    expect alerts(5m) == ""
+    expect hello("van", "ann") == "1: a" and ack("van", 1) == ""
+    expect alerts(2s) == `{"type":"silent","drivers":[]}`
   })
 }
