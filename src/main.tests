@@ -375,3 +375,37 @@ test "a silent driver is still reported when a fast clock is put right" with sce
     expect alerts(2s) == `{"type":"silent","drivers":[]}`
   })
 }
+
+fn is_reported(driver: Str) -> Bool {
+  report = say("asker", `{"type":"watch"}`)
+  close("asker")
+  report.contains("\"{driver}\"")
+}
+
+test "however the clock is set, a driver who doesn't answer is never hidden for long"
+    with scenarios {
+  with_relay(() => {
+    add("ann", "a")
+    wait(each(0s, 3m))
+    move_clock(each(1h, -30s, -90s, -4m, -6m, -1h, -24h * 365))
+
+    // The limit is --silent-after and a minute more.
+    var hidden_for = 0s
+    for _ in 0..16 {
+      hidden_for = if is_reported("ann") { 0s } else { hidden_for + 30s }
+      expect hidden_for <= 3m
+      wait(30s)
+    }
+  })
+}
+
+test "setting the clock back doesn't make a driver look silent for a later change" with scenarios {
+  with_relay(() => {
+    add("bo", "a")
+    move_clock(each(-1s, -59s, -61s, -1h))
+    add("ann", "a")
+    expect not is_reported("ann")
+    wait(115s)
+    expect not is_reported("ann")
+  })
+}
