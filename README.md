@@ -54,7 +54,7 @@ Of one route's record (src/routes.stet):
 
 Of every change to the saved routes, whatever code makes it (src/state.stet, src/saved_rules.stet and src/main.stet):
 - A stop leaves a saved route only by the receipt for its cancellation, or by a cancel before it went out. A route's update numbers never go back, and a change touches one driver's route alone.
-- A driver has a `waiting_since` exactly when their route isn't settled, and only an ack or a receipt starts it again. The search for silent drivers finds just those who have waited since the time that it's given, or before.
+- A driver has a `waiting_since` exactly when their route isn't settled, and only an ack or a receipt starts it again. The search for silent drivers finds just those who have waited for as long as it's told, and those whose wait is dated over a minute in the future.
 
 Of timing (src/pacing.stet and src/silence.stet):
 - Whenever a route isn't settled, an update falls due: at once on a new connection, and otherwise within a minute of the last one. While an update has no ack, the next on that connection isn't due for at least 5 seconds.
@@ -66,7 +66,8 @@ Of the connections (src/dispatchers.stet, src/handhelds.stet and src/main.stet):
 
 ## What's only tested
 - The exact retry times, when the wait for a driver does start again, and that a handheld ends up with the planned route, against a plain model over a link that loses and repeats messages and reconnects (src/model.tests).
-- By running the whole program on a simulated network (src/main.tests): reading and writing the messages, passing a request to the right route, which refusal it gets, sending an update when it falls due, telling watchers after `--silent-after`, and that a stuck van holds up nobody.
+- By running the whole program on a simulated network (src/main.tests): reading and writing the messages, passing a request to the right route, which refusal it gets, sending an update when it falls due, telling watchers after `--silent-after`, even if the clock is set back, and that a stuck van holds up nobody.
+- Which of a driver's connections is served, in every order of their hellos (src/links.tests).
 - The limits on sizes, stalled lines and blocked writes (src/limits.tests).
 - That what's owed outlasts a shutdown, a crash, a power failure or a bad disk, and what can still be done on a full one (src/recovery.tests).
 - The built program, with 200 vans, the largest route, a restart and full memory (test/fleet.stet).

@@ -37,7 +37,7 @@ pub fn serve(edit connection: listener.Connection, silent_after: Duration) {
   var reported: List<Text>? = none  // It's none until the dispatcher asks to watch.
   loop {
     if reported is not none {
-      drivers = silent_drivers(silent_after)
+      drivers = database.state().silent_drivers(Clock.now(), silent_after)
       if reported != drivers {
         wire.send(edit connection, Reply.silent(SilentDrivers { drivers }))
       }
@@ -56,10 +56,6 @@ pub fn serve(edit connection: listener.Connection, silent_after: Duration) {
     if request is :watch and reported is none { reported = [] }
     wire.send(edit connection, respond(request))
   }
-}
-
-fn silent_drivers(silent_after: Duration) -> List<Text> {
-  database.state().awaited_since(Clock.now() - silent_after)
 }
 
 fn respond(request: Request) -> Reply {

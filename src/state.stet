@@ -8,6 +8,9 @@ import ./routes { Name, Refusal, Route }
 import ./saved_rules
 import ./silence
 
+// A change's time stands still while the machine's clock is set back by up to this much.
+const max_clock_lead = 1m
+
 pub data Driver { route: Route = Route.new(), waiting_since: Moment? = none }
 
 data DriverIndexes { waiting_since: store.Index<Moment> }
@@ -62,13 +65,18 @@ pub fn State.route(self, driver: Name) -> Route {
   @driver(driver).route
 }
 
-// The drivers who have owed an answer since that time or before, with the longest wait first.
-pub fn State.awaited_since(self, time: Moment) -> List<Text> {
+// The drivers who have owed an answer for that long, in the order of `waiting_since`. If a wait
+// seems to begin in the future, the clock has been set back, so it may be of any length.
+pub fn State.silent_drivers(self, now: Moment, silent_after: Duration) -> List<Text> {
   claim every name: Text {
-    result.has(name) == (@saved(name).waiting_since is some(since) and since <= time)
+    result.has(name)
+      == (@saved(name).waiting_since is some(since)
+        and (since <= now - silent_after or since > now + 1m))
   }
 
-  @drivers.all_by(it => it.waiting_since).through(time).keys()
+  overdue = @drivers.all_by(it => it.waiting_since).through(now - silent_after).keys()
+  misdated = @drivers.all_by(it => it.waiting_since).after(now + max_clock_lead).keys()
+  overdue + misdated
 }
 
 pub fn State.count_awaited(self) -> Int { @drivers.all_by(it => it.waiting_since).count() }
