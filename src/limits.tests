@@ -71,6 +71,13 @@ test "a line may have 8,192 bytes, and no more" with scenarios {
   })
 }
 
+test "the longest line may pause between its CR and its LF" with scenarios {
+  with_relay(() => {
+    expect not write_bytes("desk", add_request("ann", "a").pad_end(8192) + "\r", 1s).is_closed()
+    expect say("desk", "") == ok
+  })
+}
+
 test "a name may have 64 bytes and an address 500, even if every one is escaped" with scenarios {
   with_relay(() => {
     x = `\u0078`
