@@ -78,6 +78,20 @@ test "the longest line may pause between its CR and its LF" with scenarios {
   })
 }
 
+test "only a line's size decides if it's too long, however it ends or is split" with scenarios {
+  with_relay(() => {
+    size = each(8191..=8194)
+    line = add_request("ann", "a").pad_end(size) + each("\n", "\r\n")
+    split_at = line.size - each(1..=3)
+    var reply = write_bytes("client", line[..split_at], 1s)
+    if not reply.is_closed() { reply = write_bytes("client", line[split_at..], 1s) }
+
+    fits = size <= 8192
+    expect reply.is_closed() != fits
+    expect record("ann") == if fits { "a:queued" } else { "" }
+  })
+}
+
 test "a name may have 64 bytes and an address 500, even if every one is escaped" with scenarios {
   with_relay(() => {
     x = `\u0078`
