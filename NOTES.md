@@ -16,7 +16,7 @@
 
 ## Other rules
 - A route holds 1,000 stops, counting those that are being canceled. A driver's or a stop's name has 1 to 64 bytes, and an address 1 to 500. Names are compared exactly, and a stop's name only has to be unique on its route.
-- A line of over 8,192 bytes, or one that stalls for a minute partway, closes its connection with no reply. So does a minute in which a client reads nothing of a blocked write.
+- A line ends in LF or CR LF. One of over 8,192 bytes without that ending, or one that stalls for a minute partway, closes its connection with no reply. So does a minute in which a client reads nothing of a blocked write.
 - Drivers aren't registered. A change for a misspelled name is accepted, and that driver is then reported as silent.
 - Canceling a stop that's already being canceled succeeds, and keeps the first cancellation. Such a stop can't be moved, or named in `before`.
 - An update counts as having gone out once the relay starts to send it, even if the link turns out to be dead.

@@ -36,7 +36,9 @@ pub fn read_line_within(
   if connection.wait_for_more_input_or(key, timeout, has_news) is not :input { return none }
 
   if connection.buffered().has('\n') { return connection.read_line(max_line_size) }
-  if connection.buffered_size() > max_line_size { fail listener.EndReason.too_long }
+
+  // There may be one more byte, since the CR of a CR LF doesn't count.
+  if connection.buffered_size() > max_line_size + 1 { fail listener.EndReason.too_long }
   none
 }
 
