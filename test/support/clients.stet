@@ -1,0 +1,106 @@
+// Helpers with which scripts start the built relay, and play its clients.
+import exec
+import json
+import net
+import settings
+import streams
+import system
+import tasks
+
+pub type Client { socket: net.Conn, lines: streams.LineReader }
+
+pub fn Client.new(port: net.Port) -> Client {
+  Client { socket: net.connect("127.0.0.1", port), lines: streams.LineReader.new(system.no_limit) }
+}
+
+pub fn Client.send(self, message: Str) { @socket.add("{message}\n") }
+
+pub fn Client.receive(edit self) -> json.Doc {
+  if not tasks.limit_waits(1m, () => @socket.next_line(edit @lines)) { panic("the relay hung up") }
+  json.parse(@lines.line())
+}
+
+pub fn Client.request(edit self, message: Str) {
+  @send(message)
+  if @receive().at("type").text() != "ok" { panic("the relay refused {message}") }
+}
+
+pub fn about(kind: Str, driver: Str) -> json.Writer {
+  json.object().put("type", kind).put("driver", driver)
+}
+
+// The relay's two ports, for dispatchers and for handhelds.
+pub fn free_ports() -> (net.Port, net.Port) {
+  dispatchers = settings.port("PORT") else panic("PORT isn't set")
+  (dispatchers, net.Port.of(Int(dispatchers) + 1) else panic("there's no port after PORT"))
+}
+
+pub fn start_relay(
+  dispatchers: net.Port,
+  handhelds: net.Port,
+  env: List<exec.EnvVar> = [],
+) -> exec.Child {
+  program = Env.get("PROGRAM") else panic("PROGRAM isn't set")
+  command = exec.any_program(program, [
+    "--dispatchers",
+    "127.0.0.1:{dispatchers}",
+    "--handhelds",
+    "127.0.0.1:{handhelds}",
+  ])
+  :started(relay) = exec.start(command, exec.Start {
+    output: :pipe,
+    error: :inherit,
+    settings: env,
+  }) else panic("the relay didn't start")
+
+  output = Exec.stream(relay, :output) else panic("its output is a pipe")
+  var lines = streams.LineReader.new(system.no_limit)
+  for _ in 0..2 {
+    if not output.next_line(edit lines) { panic("the relay didn't listen") }
+  }
+
+  relay
+}
+
+pub fn stop_relay(relay: exec.Child) {
+  if exec.stop(relay, :term, 10s) is not :exited(0) { panic("the relay didn't stop cleanly") }
+}
+
+// Connects, takes one update, and returns the link with the update still unanswered.
+pub fn take_update(handhelds: net.Port, driver: Str) -> (Client, json.Doc) {
+  var van = Client.new(handhelds)
+  van.send(about("hello", driver).finish())
+  update = van.receive()
+  (van, update)
+}
+
+// Answers one update in full, and checks that this settles the route with that many stops.
+pub fn settle(
+  dispatchers: net.Port,
+  handhelds: net.Port,
+  driver: Str,
+  stops: Int,
+  cancellations: Int,
+) {
+  (van, update) = take_update(handhelds, driver)
+  canceled = update.at("cancellations").items().list()
+  if update.at("stops").items().count() != stops or canceled.size != cancellations {
+    panic("{driver} got the wrong update")
+  }
+
+  van.send(json.object().put("type", "ack").put("update", update.at("update").int()).finish())
+  for each in canceled {
+    receipt = json.object().put("type", "receipt").put("stop", each.at("stop").text())
+    van.send(receipt.put("cancellation", each.at("cancellation").int()).finish())
+  }
+
+  var desk = Client.new(dispatchers)
+  for _ in 0..600 {
+    desk.send(about("show", driver).finish())
+    route = desk.receive()
+    if route.at("settled").bool() and route.at("stops").items().count() == stops { return }
+    _ = tasks.sleep(100ms)
+  }
+
+  panic("{driver} never settled")
+}
