@@ -83,6 +83,7 @@ pub fn settle(
   cancellations: Int,
 ) {
   (van, update) = take_update(handhelds, driver)
+  if update.at("type").text() != "update" { panic("{driver} got an error, and no update") }
   canceled = update.at("cancellations").items().list()
   if update.at("stops").items().count() != stops or canceled.size != cancellations {
     panic("{driver} got the wrong update")
