@@ -1,5 +1,7 @@
 // Gives the built relay stops until it has no memory for more, and then has vans collect them.
+// Every stop that it accepted has to go out and be confirmed.
 import exec
+import io
 import net
 import tasks
 import ./support/clients { Client, about, free_ports, settle, start_relay, stop_relay }
@@ -33,12 +35,25 @@ fn fill_memory(dispatchers: net.Port, prefix: Str, shape: Shape) -> List<Accepte
   panic("the memory never filled")
 }
 
-fn main() {
+fn fill_then_deliver(shape: Shape) {
   (dispatchers, handhelds) = free_ports()
-  limit = exec.EnvVar { name: "STET_MEMORY", value: "32M" }
-  relay = start_relay(dispatchers, handhelds, [limit])
-  shape = Shape { stops: 100, address_size: 500 }
+  relay = start_relay(dispatchers, handhelds, [exec.EnvVar { name: "STET_MEMORY", value: "32M" }])
   routes = tasks.map_index(8, n => fill_memory(dispatchers, "desk-{n}", shape)).join([])
-  settle(dispatchers, handhelds, routes[0].driver, routes[0].stops, 0)
+  accepted_bytes = routes.sum(route => route.stops) * (64 + shape.address_size)
+  if accepted_bytes < memory_limit / 16 { panic("stops were refused far too soon") }
+
+  _ = tasks.map(routes, max_tasks: 32, route => {
+    settle(dispatchers, handhelds, route.driver, route.stops, 0)
+  })
+
   stop_relay(relay)
+  io.remove_tree("data")
+}
+
+fn main() {
+  fill_then_deliver(Shape { stops: 10, address_size: 500 })
+  fill_then_deliver(Shape { stops: 100, address_size: 500 })
+
+  // A route that's nearly all names grows the most when it's sent.
+  fill_then_deliver(Shape { stops: 50, address_size: 1 })
 }
