@@ -24,5 +24,7 @@
 - A driver's newest connection closes the older one. The newest is the one that was opened last, whichever hello arrives first.
 - A driver is silent once something has been owed for `--silent-after` with no answer to the oldest thing owed, whether or not the van is connected. Time while the relay is down counts. A driver who is owed nothing is never silent.
 - Waits are measured by the machine's clock. If that's set back, a driver whose wait now seems to begin over a minute in the future counts as silent too. So a driver who doesn't answer stays off the list for at most `--silent-after` and a minute.
-- If the relay can't save an exchange with a handheld, it sends the error `try_later` and closes the connection. When memory or disk is short, new stops are refused first. Other changes then draw on a small reserve, so a large route or a busy fleet soon gets `not_saved` and `try_later` too. What's owed is kept, and goes out once there's room.
+- If the relay can't save an exchange with a handheld, it sends the error `try_later` and closes the connection. What's owed is kept, and goes out once it can be saved.
+- New stops get `not_saved` once the data takes 35% of the memory limit (`STET_MEMORY`, or else the machine's), so that there's room to send every stop that was accepted. Memory comes back slowly as stops are removed, and at once on a restart.
+- On a full disk, new stops are refused first. Other changes then draw on a small reserve, so a large route or a busy fleet soon gets `not_saved` and `try_later` too.
 - A shutdown doesn't wait for answers, and gives a blocked write up to 4 seconds.

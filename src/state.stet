@@ -1,6 +1,8 @@
 // The saved routes. A change is on disk before anyone is told of it, so there's never anything that
 // a shutdown or a crash could lose.
 import error
+import runtime
+import server/config
 import server/rules
 import server/saved_state
 import server/store
@@ -89,6 +91,13 @@ fn State.set_route(edit self, driver: Name, take route: Route, now: Moment) {
   @drivers.put(driver, Driver { route, waiting_since })
 }
 
+// A route's row can double when it's sent, since it then lists its stops' names again. The store
+// can grow to 70% of the memory limit, so new stops get half of that, and all of them can be sent.
+fn has_room_for_stops() -> Bool {
+  limit = runtime.read(:memory_limit) else return true
+  config.has_memory_for_growth(limit / 100 * 35)
+}
+
 // Edits a driver's route, and returns once that's on disk. If `apply` fails, nothing is saved.
 pub fn change_route<T: Copy + Owned, E: Copy + Owned>(
   driver: Name,
@@ -96,6 +105,7 @@ pub fn change_route<T: Copy + Owned, E: Copy + Owned>(
 ) -> T fails E | error.Error {
   claim if succeeds { saved_state.Database.change returned _ }
 
+  has_room = has_room_for_stops()
   database.change(rules.no_caller(), (state, tx) => {
     claim state.drivers.differs_only_at(old state.drivers, driver)
     claim State.set_route called or identical(state, old state)
@@ -105,7 +115,12 @@ pub fn change_route<T: Copy + Owned, E: Copy + Owned>(
     outcome = apply(edit route)
     if route != before {
       // When room is short, new stops are refused first, and the store's reserve goes to the rest.
-      if route.entries.size <= before.entries.size { tx.allow_when_full() }
+      if route.entries.size <= before.entries.size {
+        tx.allow_when_full()
+      } else if not has_room {
+        fail error.new(507, "the memory that's left is kept for sending what's owed")
+      }
+
       state.set_route(driver, route, tx.now)
     }
 

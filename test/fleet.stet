@@ -75,7 +75,7 @@ fn main() {
   Client.new(dispatchers).request(about("cancel", "late").put("stop", "1").finish())
   settle(dispatchers, handhelds, "late", stops_each / 2 - 1, stops_each / 2 + 1)
 
-  // A route's first update makes its saved row larger, so these need the store's reserve.
+  // A route's first update makes its saved row larger, so room has to be left for that.
   for n in 0..20 {
     settle(dispatchers, handhelds, "filler-0-{n}", stops_each, 0)
   }
