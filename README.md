@@ -49,7 +49,7 @@ Of one route's record (src/routes.stet):
 - `add`, `move` and `cancel` are refused exactly when a stop or a place is unknown, a stop is already planned or is being canceled at another address, or there's no room. A stop that's being canceled counts as unknown for `move` and `before`. A refusal changes nothing.
 - An added or moved stop goes where it was asked for, and the other stops keep their order. A route never grows beyond 1,000 stops, counting those being canceled.
 - Canceling a stop that went out leaves a cancellation. Canceling one that didn't removes it.
-- An update has exactly the planned stops, in their order, and exactly the unconfirmed cancellations. However many changes it carries, they take one number.
+- An update has exactly the planned stops, in their order, and exactly the unconfirmed cancellations. However many changes it carries, they take one number, and a retry with nothing new keeps that number.
 - A route is settled exactly when its latest update is acknowledged and listed just its stops, in their order, with no change since and no receipt missing.
 
 Of every change to the saved routes, whatever code makes it (src/state.stet, src/saved_rules.stet and src/main.stet):

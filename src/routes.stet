@@ -297,6 +297,12 @@ pub fn Route.issue_update(edit self) -> Update {
   // All the changes share one new number, so no ack of an earlier update can settle them.
   claim @sent == old @sent + 1 or identical(self, old self)
 
+  // A retry with nothing new keeps its number, so a slow ack of the first try still counts.
+  claim if @sent_order == old @sent_order
+      and every entry in @entries { entry.update <= old @sent } {
+    @sent == old @sent
+  }
+
   // The driver is told of no stop without the record saying so.
   claim every stop in result.stops { @holds_as_sent(stop) }
 
@@ -343,6 +349,9 @@ pub fn Route.accept_receipt(edit self, receipt: Cancellation) {
         and entry.update == receipt.cancellation
         and entry.update <= @sent)
   }
+
+  // Nothing takes the removed stop's place.
+  claim every entry in @entries { (old @entries).has(entry) }
 
   // The other stops are left alone, in their order.
   claim without(@entries, receipt.stop) == without(old @entries, receipt.stop)
