@@ -61,12 +61,14 @@ Of timing (src/pacing.stet and src/silence.stet):
 - The wait for a driver doesn't start again until the oldest update that they owe an answer for is confirmed, with its cancellations.
 
 Of the connections (src/dispatchers.stet, src/handhelds.stet and src/main.stet):
-- A dispatcher's change gets `ok`, and a handheld is sent an update, only after a save has succeeded, and the update is the one that the save returned. That the save makes the right change is only tested.
-- An ack or a receipt is recorded only from a handheld's message of that kind, with the values in it. A connection changes just one driver's route.
+- A dispatcher's change gets `ok`, and a handheld is sent an update, only after a save has succeeded, and the update is the one that the save returned. A save keeps all that its change did to the route.
+- A stop is added, moved or canceled only by a dispatcher's request of that kind, with the values in it, on the route that it names.
+- An ack or a receipt is recorded only from a handheld's message of that kind, with the values in it. A handheld's connection changes just one driver's route.
+- Those say what a save may do. That each request, answer and update is in fact applied to the route is only tested.
 
 ## What's only tested
 - The exact retry times, when the wait for a driver does start again, and that a handheld ends up with the planned route, against a plain model over a link that loses and repeats messages and reconnects (src/model.tests).
-- By running the whole program on a simulated network (src/main.tests): reading and writing the messages, passing a request to the right route, which refusal it gets, sending an update when it falls due, telling watchers after `--silent-after`, even if the clock is set back, and that a stuck van holds up nobody.
+- By running the whole program on a simulated network (src/main.tests): reading and writing the messages, what `show` reports, which refusal a request gets, sending an update when it falls due, telling watchers after `--silent-after`, even if the clock is set back, and that a stuck van holds up nobody.
 - Which of a driver's connections is served, in every order of their hellos (src/links.tests).
 - The limits on sizes, stalled lines and blocked writes (src/limits.tests).
 - That what's owed outlasts a shutdown, a crash, a power failure or a bad disk, and what can still be done on a full one (src/recovery.tests).

@@ -4,7 +4,7 @@ import error
 import json { Json }
 import tasks
 import server/listener
-import ./routes { Address, Name, Refusal, Status, Stop }
+import ./routes { Address, Name, Refusal, Route, Status, Stop }
 import ./state { Driver, change_route, database }
 import ./wire
 
@@ -81,7 +81,30 @@ fn storage_problem(failure: error.Error) -> wire.Problem {
   }
 }
 
+spec fn Request.names(self, driver: Name) -> Bool {
+  match self {
+    :add(given) => given.driver == driver
+    :move(given) => given.driver == driver
+    :cancel(given) => given.driver == driver
+    :show(_) | :watch => false
+  }
+}
+
 fn carry_out(request: Request) -> Reply {
+  // It makes just the change that was asked for, on the route of the driver who was named.
+  claim before change_route(changed, _) { request.names(changed) }
+  claim before Route.add(_, stop, place) {
+    request is :add(given)
+      and stop == Stop { id: given.stop, address: given.address }
+      and place == given.before
+  }
+
+  claim before Route.move(_, id, place) {
+    request is :move(given) and id == given.stop and place == given.before
+  }
+
+  claim before Route.cancel(_, id) { request is :cancel(given) and id == given.stop }
+
   match request {
     :add(Add { driver, stop, address, before }) =>
       change_route(driver, route => route.add(Stop { id: stop, address }, before))

@@ -46,6 +46,11 @@ claim before state.State.set_route(saved, driver, route, _) inside state.change_
 
 claim never uses saved_state.Database.change except [state.change_route]
 
+// Only a dispatcher's request can change what's planned.
+claim never uses Route.add except [dispatchers.carry_out]
+claim never uses Route.move except [dispatchers.carry_out]
+claim never uses Route.cancel except [dispatchers.carry_out]
+
 // Only a handheld's answer can confirm anything.
 claim never uses Route.accept_receipt except [handhelds.record_answer]
 claim never uses Route.acknowledge except [handhelds.record_answer]

@@ -98,6 +98,15 @@ fn has_room_for_stops() -> Bool {
   config.has_memory_for_growth(limit / 100 * 35)
 }
 
+// This is a function of its own so that a claim can name what `apply` did.
+fn edited<T: Copy + Owned, E: Copy + Owned>(
+  take route: Route,
+  apply: pure fn(edit Route) -> T fails E uses nothing,
+) -> (Route, T) fails E {
+  outcome = apply(edit route)
+  (route, outcome)
+}
+
 // Edits a driver's route, and returns once that's on disk. If `apply` fails, nothing is saved.
 pub fn change_route<T: Copy + Owned, E: Copy + Owned>(
   driver: Name,
@@ -110,9 +119,14 @@ pub fn change_route<T: Copy + Owned, E: Copy + Owned>(
     claim state.drivers.differs_only_at(old state.drivers, driver)
     claim State.set_route called or identical(state, old state)
 
+    // All that `apply` does to the driver's route is saved.
+    claim if succeeds {
+      last edited<T>((old state).saved(driver).route, _) returned (wanted, _)
+        and state.saved(driver).route == wanted
+    }
+
     before = state.route(driver)
-    var route = copy before
-    outcome = apply(edit route)
+    (route, outcome) = edited(before, apply)
     if route != before {
       // When room is short, new stops are refused first, and the store's reserve goes to the rest.
       if route.entries.size <= before.entries.size {
