@@ -29,7 +29,7 @@ Each message is one line of JSON over TCP, and its `type` says what it is. A mes
 | `show` | `driver` | Replies with the `route`: its `stops`, whether it's `settled`, and if not, `waiting_since` when. Each stop's `status` is `queued`, `sent`, `acknowledged` or `canceling` |
 | `watch` | | From now on, sends `{"type":"silent","drivers":["ann"]}` whenever the list of silent drivers changes. It starts out empty |
 
-The other requests get `{"type":"ok"}`, or an `error` with a `message` and a `code`: `duplicate_stop`, `still_canceling`, `unknown_stop`, `unknown_place`, `route_full`, `not_saved` or `maybe_saved`. After the last of those, or no reply, `show` tells what happened.
+The other requests get `{"type":"ok"}`, or an `error` with a `message` and a `code`: `duplicate_stop`, `still_canceling`, `unknown_stop`, `unknown_place`, `route_full`, `not_saved` or `maybe_saved`. After the last of those, `show` tells what happened. With no reply, the change may still be on its way, so it can yet be made after a `show` that lacks it.
 
 ### Handhelds
 A handheld connects, sends `{"type":"hello","driver":"ann"}`, and gets updates:
