@@ -68,6 +68,23 @@ test "a change whose sync fails is maybe_saved, and isn't shown or sent" with sc
   })
 }
 
+test "on a slow disk, each ok waits for its own change, and comes in order" with scenarios {
+  with_relay(() => {
+    add("ann", "a")
+    set_disk_fault(:slow(1500ms))
+    expect say("desk", add_request("ann", "b")) == ""
+    expect say("desk", cancel_request("ann", "a")) == ok  // This is the add's reply.
+    waits_for_cancel = each(true, false)
+    if waits_for_cancel { expect write_bytes("desk", "", 2s).bytes() == "{ok}\n" }
+
+    power_loss()
+    set_disk_fault(:ok)
+    start([])
+    redial_desk()
+    expect record("ann") == if waits_for_cancel { "b:queued" } else { "a:queued b:queued" }
+  })
+}
+
 test "a receipt that can't be saved is asked for again" with scenarios {
   with_relay(() => {
     add("ann", "a")
@@ -166,9 +183,10 @@ test "whatever fails, confirmed changes reach the van, and it has no stop off th
     (_, (was_added, was_canceled), _) = simulate(
       () => tasks.all(
         () => check_in(edit held),
+        // On one connection, a late reply to the add could pass for the cancel's.
         () => (
           say("desk", add_request("ann", "b")) == ok,
-          say("desk", cancel_request("ann", "a")) == ok,
+          say("other desk", cancel_request("ann", "a")) == ok,
         ),
         () => if stops_midway {
           wait(110ms)
