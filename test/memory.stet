@@ -4,7 +4,7 @@ import exec
 import io
 import net
 import tasks
-import ./support/clients { Client, about, free_ports, settle, start_relay, stop_relay }
+import ./support/clients { Client, about, free_ports, settle, start_relay, stop_relay, take_update }
 
 const memory_limit = 32 << 20
 
@@ -35,6 +35,16 @@ fn fill_memory(dispatchers: net.Port, prefix: Str, shape: Shape) -> List<Accepte
   panic("the memory never filled")
 }
 
+// Takes the route and acknowledges it. This fails only if the link does.
+fn collect(handhelds: net.Port, route: Accepted) {
+  (van, update) = take_update(handhelds, route.driver)
+  if update.at("type").text() != "update" or update.at("stops").items().count() != route.stops {
+    panic("{route.driver} didn't get their route")
+  }
+
+  van.send(`{"type":"ack","update":1}`)
+}
+
 fn fill_then_deliver(shape: Shape) {
   (dispatchers, handhelds) = free_ports()
   relay = start_relay(dispatchers, handhelds, [exec.EnvVar { name: "STET_MEMORY", value: "32M" }])
@@ -42,9 +52,9 @@ fn fill_then_deliver(shape: Shape) {
   accepted_bytes = routes.sum(route => route.stops) * (64 + shape.address_size)
   if accepted_bytes < memory_limit / 16 { panic("stops were refused far too soon") }
 
-  _ = tasks.map(routes, max_tasks: 32, route => {
-    settle(dispatchers, handhelds, route.driver, route.stops, 0)
-  })
+  // Vans that all connect at once may lose their links for lack of memory, but not their routes.
+  _ = tasks.map(routes, max_tasks: 32, route => collect(handhelds, route) catch _ {})
+  for route in routes { settle(dispatchers, handhelds, route.driver, route.stops, 0) }
 
   stop_relay(relay)
   io.remove_tree("data")

@@ -7,6 +7,8 @@ import streams
 import system
 import tasks
 
+pub type HungUp {}
+
 pub type Client { socket: net.Conn, lines: streams.LineReader }
 
 pub fn Client.new(port: net.Port) -> Client {
@@ -16,7 +18,7 @@ pub fn Client.new(port: net.Port) -> Client {
 pub fn Client.send(self, message: Str) { @socket.add("{message}\n") }
 
 pub fn Client.receive(edit self) -> json.Doc {
-  if not tasks.limit_waits(1m, () => @socket.next_line(edit @lines)) { panic("the relay hung up") }
+  if not tasks.limit_waits(1m, () => @socket.next_line(edit @lines)) { fail HungUp {} }
   json.parse(@lines.line())
 }
 
