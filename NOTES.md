@@ -29,7 +29,7 @@
 - A driver is silent once something has been owed for `--silent-after` with no answer to the oldest thing owed, whether or not the van is connected. Time while the relay is down counts. A driver who is owed nothing is never silent.
 - Waits are measured by the machine's clock. If that's set back, a driver whose wait now seems to begin over a minute in the future counts as silent too. So a driver who doesn't answer is never off the list for longer than `--silent-after` and a minute at a stretch, once the clock is left alone.
 - If the relay can't save an exchange with a handheld, it sends the error `try_later` and closes the connection. What's owed is kept, and goes out once it can be saved.
-- New stops get `not_saved` once the data takes 35% of the memory limit (`STET_MEMORY`, or else the machine's), so that there's room to send every stop that was accepted. Memory comes back slowly as stops are removed, and at once on a restart.
+- New stops get `not_saved` once the data takes a quarter of the memory limit (`STET_MEMORY`, or else the machine's), to leave room for sending the stops that were accepted. Memory comes back slowly as stops are removed, and at once on a restart.
 - A connected van takes memory too: 70 to 200 KB with a route of 100 stops. If there isn't enough for the whole fleet, connections are refused, reset or told `try_later`, and nothing that's owed is lost.
 - On a full disk, new stops are refused first. Other changes then draw on a small reserve, so a large route or a busy fleet soon gets `not_saved` and `try_later` too.
 - A shutdown doesn't wait for answers, and gives a blocked write up to 4 seconds.

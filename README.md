@@ -72,7 +72,7 @@ Of the connections (src/dispatchers.stet, src/handhelds.stet and src/main.stet):
 - Which of a driver's connections is served, in every order of their hellos (src/links.tests).
 - The limits on sizes, stalled lines and blocked writes (src/limits.tests).
 - That what's owed outlasts a shutdown, a crash, a power failure or a bad disk, and what can still be done on a full one (src/recovery.tests).
-- The built program, with 200 vans, the largest route, a restart and full memory (test/fleet.stet), and that every stop that it accepts before its memory is full can be delivered (test/memory.stet).
+- The built program, with 200 vans, the largest route, a restart and full memory (test/fleet.stet), and, for three shapes of route, that the stops that it accepts before its memory is full can all be delivered (test/memory.stet).
 
 ## What's checked at run time
 Names and addresses are checked for size as they're read. A route that's read from disk is checked for a repeated stop and for impossible update numbers. The rules about changes are proved, so they aren't checked again.

@@ -2,7 +2,6 @@
 // a shutdown or a crash could lose.
 import error
 import runtime
-import server/config
 import server/rules
 import server/saved_state
 import server/store
@@ -91,11 +90,13 @@ fn State.set_route(edit self, driver: Name, take route: Route, now: Moment) {
   @drivers.put(driver, Driver { route, waiting_since })
 }
 
-// A route's row can double when it's sent, since it then lists its stops' names again. The store
-// can grow to 70% of the memory limit, so new stops get half of that, and all of them can be sent.
+// The store refuses to grow at 75% of the memory limit, so new stops end at a third of that. A row
+// can double when it's sent, since it then lists its stops' names again, and rewriting many rows at
+// once leaves about as much again in part-used pages.
 fn has_room_for_stops() -> Bool {
   limit = runtime.read(:memory_limit) else return true
-  config.has_memory_for_growth(limit / 100 * 35)
+  used = runtime.read(:memory_long_lived) else return true
+  used < limit / 4
 }
 
 // This is a function of its own so that a claim can name what `apply` did.
