@@ -9,6 +9,10 @@ import tasks
 
 pub type HungUp {}
 
+pub HungUp is Shown {
+  fn text(self) -> LogLine { "the relay hung up" }
+}
+
 pub type Client { socket: net.Conn, lines: streams.LineReader }
 
 pub fn Client.new(port: net.Port) -> Client {
