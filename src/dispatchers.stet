@@ -19,17 +19,12 @@ pub data Show { driver: Name }
 
 pub Request is Json { tag = :member("type") }
 
-pub type Reply = ok | route(RouteReport) | silent(SilentDrivers) | error(wire.Problem)
+pub type Reply = ok | route(ShownRoute) | silent(SilentDrivers) | error(wire.Problem)
 pub data SilentDrivers { drivers: List<Text> }
 
-pub data RouteReport {
-  driver: Name,
-  settled: Bool,
-  waiting_since: Moment?,
-  stops: List<StopReport>,
-}
+pub data ShownRoute { driver: Name, settled: Bool, waiting_since: Moment?, stops: List<ShownStop> }
 
-pub data StopReport { id: Name, address: Address, status: Status }
+pub data ShownStop { id: Name, address: Address, status: Status }
 
 pub Reply is Json { tag = :member("type") }
 
@@ -110,18 +105,18 @@ fn carry_out(request: Request) -> Reply {
       change_route(driver, route => route.add(Stop { id: stop, address }, before))
     :move(Move { driver, stop, before }) => change_route(driver, route => route.move(stop, before))
     :cancel(Cancel { driver, stop }) => change_route(driver, route => route.cancel(stop))
-    :show(Show { driver }) => return :route(report_on(driver))
+    :show(Show { driver }) => return :route(show_route(driver))
     :watch => {}
   }
 
   :ok
 }
 
-fn report_on(driver: Name) -> RouteReport {
+fn show_route(driver: Name) -> ShownRoute {
   Driver { route, waiting_since } = database.state().driver(driver)
   stops = route.entries.map(entry => {
-    StopReport { id: entry.stop.id, address: entry.stop.address, status: route.status_of(entry) }
+    ShownStop { id: entry.stop.id, address: entry.stop.address, status: route.status_of(entry) }
   })
 
-  RouteReport { driver, settled: route.is_settled(), waiting_since, stops }
+  ShownRoute { driver, settled: route.is_settled(), waiting_since, stops }
 }

@@ -43,8 +43,8 @@ pub fn show(driver: Str) -> Text { say("desk", "\{\"type\":\"show\",\"driver\":\
 
 // The relay's record of a route, as in "a:sent b:queued".
 pub fn record(driver: Str) -> Text {
-  :route(report) = json.decode<dispatchers.Reply>(show(driver)) else panic("it wasn't shown")
-  report.stops.map(stop => "{stop.id}:{stop.status}").join(" ")
+  :route(route) = json.decode<dispatchers.Reply>(show(driver)) else panic("it wasn't shown")
+  route.stops.map(stop => "{stop.id}:{stop.status}").join(" ")
 }
 
 // ## Handhelds
