@@ -3,6 +3,8 @@
 // Updates are numbered from 1, and each has all that the driver should know: the planned stops, and
 // the cancellations that have no receipt yet. So changes merge by themselves, and any update makes
 // up for the ones that were lost before it.
+//
+// A stop is finished once its driver has reported it. It stays on the record, but isn't planned.
 import json { Json }
 import server/store
 
@@ -11,6 +13,7 @@ pub const max_stops = 1000
 
 pub type Name = Text where 1 <= it.size <= 64
 pub type Address = Text where 1 <= it.size <= 500
+pub type Note = Text where 1 <= it.size <= 200
 
 pub data Stop is Json { id: Name, address: Address }
 
@@ -19,23 +22,60 @@ pub data Cancellation is Json { stop: Name, cancellation: Int }
 
 pub data Update is Json { update: Int, stops: List<Stop>, cancellations: List<Cancellation> }
 
-// A stop is `restored` if it was added again while its cancellation had no receipt. Unlike one that
-// was just `added`, the driver may have it from before.
+pub type Outcome = delivered | failed
+
+// What a driver says became of a stop. `update` is the latest in which the handheld saw the stop.
+pub data Report is Json { stop: Name, update: Int, outcome: Outcome, note: Note? = none }
+
+// What the relay made of a report. Only one that's `recorded` changes anything.
+pub type Verdict = unknown | repeat | recorded
+
+// A stop is `restored` if it was added again after it failed, or while its cancellation had no
+// receipt. Unlike one that was just `added`, the driver may have it from before.
 pub type Change = added | restored | canceled
 
-// A stop on the record, with its latest change, and the first update that carries or will carry
-// that.
-pub data Entry { stop: Stop, change: Change, update: Size }
+// A stop on the record.
+pub data Entry {
+  stop: Stop,
+  change: Change,     // the dispatchers' latest change to it
+  update: Size,       // the first update that carries or will carry that change
+  listed_from: Size,  // a report from before this update is of another stop with the same name
+  tried_from: Size,   // a failure from before this update is of an earlier try
+  outcome: Outcome?,  // it's none until the stop is reported, and again when another try is queued
+}
 
-pub type Status = queued | sent | acknowledged | canceling
+pub Entry is store.Row {
+  version = 2
+
+  fn upgrade(take old: EntryV1) -> Entry {
+    // Canceling a stop used to overwrite the update that first listed it, so that may be any.
+    listed_from = if old.change is :added { old.update } else { 1 }
+    Entry {
+      stop: old.stop,
+      change: old.change,
+      update: old.update,
+      listed_from,
+      tried_from: listed_from,
+      outcome: none,
+    }
+  }
+}
+
+// An entry as it was saved before there were reports.
+data EntryV1 { stop: Stop, change: Change, update: Size }
+
+pub EntryV1 is store.Row
+
+pub type Status = queued | sent | acknowledged | delivered | failed | canceling
 
 // Why a dispatcher's change wasn't made.
-pub table Refusal | message: Str {
-  duplicate_stop  | "that stop is already on the route"
-  still_canceling | "a stop with that name and another address is still being canceled"
-  unknown_stop    | "that stop isn't on the route"
-  unknown_place   | "the stop to put it before isn't on the route"
-  route_full      | "the route has no room for another stop"
+pub table Refusal   | message: Str {
+  duplicate_stop    | "that stop is already on the route"
+  still_canceling   | "a stop with that name and another address is still being canceled"
+  already_delivered | "that stop has already been delivered"
+  unknown_stop      | "that stop isn't on the route"
+  unknown_place     | "the stop to put it before isn't on the route"
+  route_full        | "the route has no room for another stop"
 }
 
 pub type Route {
@@ -84,8 +124,10 @@ pub type Route {
 
   // A new cancellation's number was never sent before, so no earlier receipt can confirm it.
   claim every method {
-    @sent >= old @sent
-      and every entry in @entries { (old @entries).has(entry) or entry.update > old @sent }
+    @sent >= old @sent and every entry in @entries {
+      entry.update > old @sent
+        or any was in old @entries { entry == Entry { ..was, outcome: entry.outcome } }
+    }
   }
 
 pub spec fn Route.went_out(self, entry: Entry) -> Bool {
@@ -101,7 +143,16 @@ spec fn Route.holds_as_sent(self, stop: Stop) -> Bool {
 }
 
 spec fn Route.plans(self, id: Name) -> Bool {
-  any entry in @entries { entry.stop.id == id and entry.change != :canceled }
+  any entry in @entries {
+    entry.stop.id == id and entry.change != :canceled and entry.outcome is none
+  }
+}
+
+// The stops that the driver still has to make, in their order.
+spec fn Route.plan(self) -> [Stop] {
+  @entries
+    .filter(entry => entry.change != :canceled and entry.outcome is none)
+    .map(entry => entry.stop)
 }
 
 spec fn Route.has_place(self, before: Name?) -> Bool {
@@ -126,14 +177,16 @@ pub fn Route.new() -> Route { Route {} }
 
 // ## What the record says
 
-fn Entry.is_planned(self) -> Bool { @change is not :canceled }
+fn Entry.is_planned(self) -> Bool { @change is not :canceled and @outcome is none }
 
 fn Route.driver_may_have(self, entry: Entry) -> Bool {
   entry.change is not :added or entry.update <= @sent
 }
 
 pub fn Route.status_of(self, entry: Entry) -> Status {
-  if not entry.is_planned() { return :canceling }
+  if entry.change is :canceled { return :canceling }
+  if entry.outcome is some(:delivered) { return :delivered }
+  if entry.outcome is some(:failed) { return :failed }
   if entry.update <= @acknowledged { return :acknowledged }
   if entry.update <= @sent { :sent } else { :queued }
 }
@@ -144,7 +197,7 @@ fn Route.planned_stops(self) -> List<Stop> {
 
 fn Route.cancellations(self) -> List<Cancellation> {
   @entries
-    .filter(entry => not entry.is_planned())
+    .filter(entry => entry.change is :canceled)
     .map(entry => Cancellation { stop: entry.stop.id, cancellation: entry.update })
 }
 
@@ -155,14 +208,14 @@ pub fn Route.has_unsent_changes(self) -> Bool {
   @entries.any(entry => entry.update > @sent) or @planned_order() != @sent_order
 }
 
-pub fn Route.awaits_receipt(self) -> Bool { @entries.any(entry => not entry.is_planned()) }
+pub fn Route.awaits_receipt(self) -> Bool { @entries.any(entry => entry.change is :canceled) }
 
 // Whether the driver has confirmed everything, so that nothing is owed.
 pub fn Route.is_settled(self) -> Bool {
-  // The latest update is acknowledged, and listed just these stops, in this order.
+  // The latest update is acknowledged, and listed just the planned stops, in their order.
   claim result
     == (@acknowledged == @sent
-      and @entries.map(entry => entry.stop.id) == @sent_order
+      and @plan().map(stop => stop.id) == @sent_order
       and every entry in @entries { entry.change != :canceled and entry.update <= @acknowledged })
 
   @acknowledged == @sent and not @has_unsent_changes() and not @awaits_receipt()
@@ -181,11 +234,16 @@ fn Route.place_before(self, before: Name?) -> Int {
 // ## Dispatchers' changes
 
 pub fn Route.add(edit self, stop: Stop, before: Name?) {
-  // A new stop needs room, and one that's on the record has to be canceled, at the same address.
+  // A new stop needs room. One that's on the record has to have the same address, and either have
+  // failed, or be canceled and not delivered.
   claim succeeds
     == ((old self).has_place(before)
       and if any entry in old @entries { entry.stop.id == stop.id } {
-        any entry in old @entries { entry.stop == stop and entry.change == :canceled }
+        any entry in old @entries {
+          entry.stop == stop
+            and (entry.outcome is some(:failed)
+              or (entry.change == :canceled and entry.outcome is none))
+        }
       } else {
         (old @entries).size < 1000
       })
@@ -193,7 +251,10 @@ pub fn Route.add(edit self, stop: Stop, before: Name?) {
   // The stop is planned where it was asked for, and waits for the next update.
   claim if succeeds {
     @is_placed(stop.id, before) and any entry in @entries {
-      entry.stop == stop and entry.change != :canceled and entry.update > @sent
+      entry.stop == stop
+        and entry.change != :canceled
+        and entry.outcome is none
+        and entry.update > @sent
     }
   }
 
@@ -201,17 +262,36 @@ pub fn Route.add(edit self, stop: Stop, before: Name?) {
   claim if fails { identical(self, old self) }
 
   place = @place_before(before)
+  update = @sent + 1
   if @position_of(stop.id) is some(at) {
-    if @entries[at].is_planned() { fail Refusal.duplicate_stop }
-
-    // The driver may still be heading for the old address, so that has to stay on the record.
-    if @entries[at].stop != stop { fail Refusal.still_canceling }
-    @entries[at] = Entry { stop, change: :restored, update: @sent + 1 }
+    @entries[at] = @entries[at].added_again(stop.address, update)
     relocate(edit @entries, at, place)
   } else {
     if @entries.size >= max_stops { fail Refusal.route_full }
-    @entries.insert(place, Entry { stop, change: :added, update: @sent + 1 })
+    @entries.insert(place, Entry {
+      stop,
+      change: :added,
+      update,
+      listed_from: update,
+      tried_from: update,
+      outcome: none,
+    })
   }
+}
+
+// Withdraws the stop's cancellation, if it has one, and queues another try, if it failed.
+fn Entry.added_again(self, address: Address, update: Size) -> Entry {
+  if @outcome is some(:delivered) { fail Refusal.already_delivered }
+  has_failed = @outcome is some(:failed)
+  if @change is :canceled {
+    // The driver may still be heading for the old address, so that has to stay on the record.
+    if address != @stop.address { fail Refusal.still_canceling }
+  } else if not has_failed or address != @stop.address {
+    fail Refusal.duplicate_stop
+  }
+
+  tried_from = if has_failed { update } else { @tried_from }
+  Entry { ..self, change: :restored, update, tried_from, outcome: none }
 }
 
 pub fn Route.move(edit self, id: Name, before: Name?) {
@@ -249,7 +329,9 @@ pub fn Route.cancel(edit self, id: Name) {
   claim every entry in old @entries { entry.stop.id == id or @entries.has(entry) }
 
   // A repeat or a refusal changes nothing.
-  claim if not (old self).plans(id) { identical(self, old self) }
+  claim if every entry in old @entries { entry.stop.id != id or entry.change == :canceled } {
+    identical(self, old self)
+  }
 
   // A stop that went out becomes a cancellation, and one that didn't vanishes.
   claim every entry in @entries {
@@ -262,9 +344,9 @@ pub fn Route.cancel(edit self, id: Name) {
   entry = @entries[at]
 
   // A repeat keeps the first cancellation, whose receipt may be on its way.
-  if not entry.is_planned() { return }
+  if entry.change is :canceled { return }
   if @driver_may_have(entry) {
-    @entries[at] = Entry { stop: entry.stop, change: :canceled, update: @sent + 1 }
+    @entries[at] = Entry { ..entry, change: :canceled, update: @sent + 1 }
   } else {
     @entries.remove(at)
   }
@@ -281,12 +363,12 @@ pub fn Route.issue_update(edit self) -> Update {
         sent.stop == entry.stop.id and sent.cancellation == entry.update
       }
     } else {
-      result.stops.has(entry.stop)
+      result.stops.has(entry.stop) == (entry.outcome is none)
     }
   }
 
   // It lists just the planned stops, in their order.
-  claim result.stops == @entries.filter(entry => entry.change != :canceled).map(entry => entry.stop)
+  claim result.stops == @plan()
 
   claim @entries == old @entries
 
@@ -358,6 +440,20 @@ pub fn Route.accept_receipt(edit self, receipt: Cancellation) {
 
   if receipt.cancellation > @sent { return }  // It can't confirm what hasn't been sent.
   @entries.retain(entry => {
-    entry.is_planned() or entry.stop.id != receipt.stop or entry.update != receipt.cancellation
+    entry.change is not :canceled
+      or entry.stop.id != receipt.stop
+      or entry.update != receipt.cancellation
   })
+}
+
+pub fn Route.accept_report(edit self, report: Report) -> Verdict {
+  at = @position_of(report.stop) else return :unknown
+  entry = @entries[at]
+  if report.update < entry.listed_from or report.update > @sent { return :unknown }
+  if entry.outcome is some(:delivered) { return :repeat }
+
+  has_try_failed = entry.outcome is some(:failed) or report.update < entry.tried_from
+  if report.outcome is :failed and has_try_failed { return :repeat }
+  @entries[at] = Entry { ..entry, outcome: report.outcome }
+  :recorded
 }

@@ -118,3 +118,85 @@ test "the receipt for a withdrawn cancellation removes nothing" {
   route.accept_receipt(withdrawn)
   expect route.statuses() == [:canceling]
 }
+
+// ## Reports
+
+fn Route.report(edit self, id: Name, update: Int, outcome: Outcome) -> Verdict {
+  @accept_report(Report { stop: id, update, outcome })
+}
+
+fn sent_route_of(ids: [Name]) -> Route {
+  var route = route_of(ids)
+  route.acknowledge(route.issue_update().update)
+  route
+}
+
+test "a report counts from the first update that listed its stop to the latest sent" {
+  var route = sent_route_of(["a"])
+  route.add(stop("b"), none)
+  _ = route.issue_update()
+  route.cancel(each("a", "b"))
+  _ = route.issue_update()
+  if each(true, false) {
+    route.cancel("b")
+    route.add(stop("b"), none)
+  }
+
+  before = copy route
+  update = each(Int.min_value(), 0, 1, 2, 3, 4, Int.max_value())
+  verdict = route.report("b", update, each(Outcome.all))
+  if update is 2..=3 {
+    expect verdict == :recorded
+  } else {
+    expect verdict == :unknown and route == before
+  }
+}
+
+test "a finished stop counts toward the 1,000 until it's canceled and confirmed" {
+  var route = sent_route_of(List.filled_by(1000, n => Name("{n}")))
+  expect route.report("7", 1, :delivered) == :recorded
+    and route.report("8", 1, :failed) == :recorded
+  expect route.add(stop("a"), none) fails :route_full
+  expect route.add(stop("8"), none) succeeds
+
+  route.accept_receipt(Cancellation { stop: "7", cancellation: 1 })  // It isn't canceled yet.
+  route.cancel("7")
+  expect route.add(stop("a"), none) fails :route_full
+  route.accept_receipt(route.issue_update().cancellations[0])
+  expect route.add(stop("a"), none) succeeds
+}
+
+test "a failed stop is tried again where asked, even if it's being canceled" {
+  var route = sent_route_of(["a", "b"])
+  expect route.report("b", 1, :failed) == :recorded
+  elsewhere = Stop { id: "b", address: "elsewhere" }
+  if each(true, false) {
+    route.cancel("b")
+    expect route.add(elsewhere, none) fails :still_canceling
+  } else {
+    expect route.add(elsewhere, none) fails :duplicate_stop
+  }
+
+  expect route.report("b", 1, :failed) == :repeat
+  expect route.add(stop("b"), "b") fails :unknown_place
+  route.add(stop("b"), "a")
+  expect route.report("b", 1, :failed) == :repeat and route.statuses() == [:queued, :acknowledged]
+  expect route.report("b", 1, :delivered) == :recorded
+  expect route.issue_update().stops == [stop("a")]
+}
+
+test "canceling another try takes a receipt, even if that try never went out" {
+  var route = sent_route_of(["a"])
+  expect route.report("a", 1, :failed) == :recorded
+  route.add(stop("a"), none)
+  route.cancel("a")
+  expect route.issue_update().cancellations == [Cancellation { stop: "a", cancellation: 2 }]
+}
+
+test "a report that doesn't change what updates list leaves nothing to send" {
+  var route = sent_route_of(["a", "b"])
+  expect route.report("a", 1, :failed) == :recorded
+  route.cancel("b")
+  route.acknowledge(route.issue_update().update)
+  expect route.report(each("a", "b"), 1, :delivered) == :recorded and not route.has_unsent_changes()
+}
