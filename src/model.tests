@@ -1,7 +1,9 @@
 // Plays a dispatcher, a bad link and a handheld against one Route, its Pacer and the wait behind
 // reports of silence, and compares them with a plain model of the spec.
 import ./pacing { Pacer }
-import ./routes { Address, Cancellation, Name, Route, Stop, Update }
+import ./routes {
+  Address, Cancellation, Name, Outcome, Report, Route, Status, Stop, Update, Verdict,
+}
 import ./silence
 
 const retry_delays = [5s, 10s, 20s, 40s, 1m]
@@ -21,8 +23,18 @@ type Step =
   | send_when_due
   | wait(seconds: u8)
   | reconnect
+  | finish(Id, Outcome)  // The driver reports a stop that the handheld has seen.
+  | stray_report(Id, Outcome, update: u8)
 
-type Answer = ack(Int) | receipt(Cancellation)
+type Answer = ack(Int) | receipt(Cancellation) | report(Report)
+
+// What has happened to a stop since it first went out.
+data History {
+  first_update: Int,
+  retried_after: Int = 0,  // the latest update when another try was last queued
+  has_failed: Bool = false,
+  is_delivered: Bool = false,
+}
 
 // The last update on the current connection.
 data Attempt { update: Int, at: Duration, retries: Int, is_acknowledged: Bool = false }
@@ -42,12 +54,15 @@ type World {
   is_exposed_changed: Bool = false,  // a stop that went out was canceled or restored since then
   attempt: Attempt? = none,
   owed_since: Duration? = none,
-  plan: List<Stop> = [],             // what the dispatcher wants
-  exposed: Map<Text, Stop> = Map(),  // the stops that went out, and have no valid receipt
-  asked: Map<Text, Int> = Map(),     // the cancellations that went out, and still stand
+  plan: List<Stop> = [],                  // what the dispatcher wants, and isn't finished
+  exposed: Map<Text, Stop> = Map(),       // the stops that went out, and have no valid receipt
+  canceling: Set<Text> = Set(),           // those of them that are canceled
+  asked: Map<Text, Int> = Map(),          // the cancellations that went out, and still stand
+  histories: Map<Text, History> = Map(),  // of the exposed stops
   in_flight: Deque<Update> = Deque(),
   answers: List<Answer> = [],
   handheld: List<Stop> = [],
+  seen_in: Map<Text, Int> = Map(),  // the latest update in which the handheld saw each stop
 }
 
 fn name_of(id: Id?) -> Name? { Name((try id).name) }
@@ -90,7 +105,11 @@ fn World.put_in_plan(edit self, stop: Stop, before: Name?) {
 
 fn World.add(edit self, stop: Stop, before: Name?) {
   replaces_exposed = @exposed.get(stop.id) is some(earlier) and earlier != stop
-  if @plans(stop.id) or replaces_exposed or (before is some(next) and not @plans(next)) {
+  is_delivered = @histories.get(stop.id) is some(history) and history.is_delivered
+  if @plans(stop.id)
+      or replaces_exposed
+      or is_delivered
+      or (before is some(next) and not @plans(next)) {
     expect @route.add(stop, before) fails _
     return
   }
@@ -98,7 +117,12 @@ fn World.add(edit self, stop: Stop, before: Name?) {
   @route.add(stop, before)
   @put_in_plan(stop, before)
   @asked.swap_remove(stop.id)
+  @canceling.swap_remove(stop.id)
   if @exposed.has(stop.id) { @is_exposed_changed = true }
+  if edit @histories.get(stop.id) is some(history) and history.has_failed {
+    history.has_failed = false
+    history.retried_after = @issued
+  }
 }
 
 fn World.move(edit self, id: Name, before: Name?) {
@@ -119,7 +143,7 @@ fn World.cancel(edit self, id: Name) {
   }
 
   @route.cancel(id)
-  if @plans(id) and @exposed.has(id) { @is_exposed_changed = true }
+  if @exposed.has(id) and @canceling.add(id) { @is_exposed_changed = true }
   @plan.retain(stop => stop.id != id)
 }
 
@@ -131,10 +155,13 @@ fn World.send(edit self) {
   is_new = @has_news()
   if is_new { @issued += 1 }
   expect update.update == @issued and update.stops == @plan
-  expect update.cancellations.map(sent => Text(sent.stop)).sorted()
-    == @exposed.keys().filter(id => not @plans(id)).sorted()
+  expect update.cancellations.map(sent => Text(sent.stop)).sorted() == @canceling.keys().sorted()
 
-  for stop in update.stops { @exposed[stop.id] = stop }
+  for stop in update.stops {
+    if not @exposed.has(stop.id) { @histories[stop.id] = History { first_update: @issued } }
+    @exposed[stop.id] = stop
+  }
+
   for sent in update.cancellations { @asked[sent.stop] = sent.cancellation }
   @in_flight.push_back(update)
   @issued_plan = @plan
@@ -170,8 +197,34 @@ fn World.deliver_update(edit self) {
   })
 
   @handheld.extend(update.stops)
+  for stop in update.stops { @seen_in[stop.id] = update.update }
   @answers.push(:ack(update.update))
   for sent in update.cancellations { @answers.push(:receipt(sent)) }
+}
+
+fn World.finish(edit self, id: Name, outcome: Outcome) {
+  update = @seen_in.get(id) else return
+  @answers.push(:report(Report { stop: id, update, outcome }))
+}
+
+fn World.verdict_on(self, report: Report) -> Verdict {
+  history = @histories.get(report.stop) else return :unknown
+  if not (history.first_update <= report.update <= @issued) { return :unknown }
+  match report.outcome {
+    _ if history.is_delivered => :repeat
+    :failed if history.has_failed or report.update <= history.retried_after => :repeat
+    else => :recorded
+  }
+}
+
+fn World.deliver_report(edit self, report: Report) {
+  verdict = @verdict_on(report)
+  expect @route.accept_report(report) == verdict
+  if verdict is not :recorded { return }
+
+  edit history = @histories.get(report.stop) else panic("it went out")
+  if report.outcome is :failed { history.has_failed = true } else { history.is_delivered = true }
+  @plan.retain(stop => stop.id != report.stop)
 }
 
 fn World.deliver_answer(edit self, index: Int) {
@@ -188,8 +241,11 @@ fn World.deliver_answer(edit self, index: Int) {
       if @asked.get(receipt.stop) == receipt.cancellation {
         @asked.swap_remove(receipt.stop)
         @exposed.swap_remove(receipt.stop)
+        @canceling.swap_remove(receipt.stop)
+        @histories.swap_remove(receipt.stop)
       }
     }
+    :report(report) => @deliver_report(report)
   }
 
   if @oldest_owed() > oldest { @owed_since = @elapsed }
@@ -221,9 +277,23 @@ fn World.run(edit self, step: Step) {
     :send_when_due => @send_when_due()
     :wait(seconds) => @elapsed += 1s * Int(seconds)
     :reconnect => @reconnect()
+    :finish(id, outcome) => @finish(Name(id.name), outcome)
+    :stray_report(id, outcome, pick) =>
+      @deliver_report(Report { stop: Name(id.name), update: Int(pick) % (@issued + 2), outcome })
   }
 
   @save()
+}
+
+// The status of a stop that's on the record, but is no longer to be driven to.
+fn World.ending_of(self, id: Str) -> Status? {
+  if @canceling.has(id) { return :canceling }
+  history = try @histories.get(id)
+  if history.is_delivered { :delivered } else if history.has_failed { :failed } else { none }
+}
+
+fn World.left_to_drive(self) -> List<Stop> {
+  @handheld.filter(stop => @ending_of(stop.id) is not some(:delivered | :failed))
 }
 
 fn World.check(self) {
@@ -231,7 +301,14 @@ fn World.check(self) {
   expected = @exposed.values() + @plan.filter(stop => not @exposed.has(stop.id))
   expect recorded.sorted_by(stop => stop.id[..]) == expected.sorted_by(stop => stop.id[..])
   expect @handheld.all(stop => recorded.has(stop))
-  if @route.is_settled() { expect @handheld == @plan }
+  if @route.is_settled() { expect @left_to_drive() == @plan }
+  for entry in @route.entries {
+    if @ending_of(entry.stop.id) is some(status) {
+      expect @route.status_of(entry) == status
+    } else {
+      expect @route.status_of(entry) is :queued | :sent | :acknowledged
+    }
+  }
 
   expect @route.is_settled() == not @is_owed()
   expect @pacer.time_until_due(@route, @clock()) == @time_until_due()
@@ -253,6 +330,6 @@ test "the record covers all that the driver has, and one round trip settles it" 
   world.deliver_everything()
   world.check()
   expect world.elapsed - in_reach_at <= 1m
-  expect world.route.is_settled() and world.handheld == world.plan
+  expect world.route.is_settled() and world.left_to_drive() == world.plan
   expect world.time_until_due() is none and world.waiting_since is none
 }
