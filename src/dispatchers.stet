@@ -4,6 +4,7 @@ import error
 import json { Json }
 import tasks
 import server/listener
+import ./reports { Numbered }
 import ./routes { Address, Name, Refusal, Route, Status, Stop }
 import ./state { Driver, change_route, database }
 import ./wire
@@ -11,16 +12,26 @@ import ./wire
 const watch_interval = 1s
 const never_woken = tasks.Notify.new()
 
-pub type Request = add(Add) | move(Move) | cancel(Cancel) | show(Show) | watch
+pub type Request = add(Add) | move(Move) | cancel(Cancel) | show(Show) | watch | reports(Reports)
 pub data Add { driver: Name, stop: Name, address: Address, before: Name? = none }
 pub data Move { driver: Name, stop: Name, before: Name? = none }
 pub data Cancel { driver: Name, stop: Name }
 pub data Show { driver: Name }
+pub data Reports { after: ReportNumber = 0 }
+
+pub type ReportNumber = Int where it >= 0
 
 pub Request is Json { tag = :member("type") }
 
-pub type Reply = ok | route(ShownRoute) | silent(SilentDrivers) | error(wire.Problem)
+pub type Reply =
+  | ok
+  | route(ShownRoute)
+  | silent(SilentDrivers)
+  | reports(ReportPage)
+  | error(wire.Problem)
+
 pub data SilentDrivers { drivers: List<Text> }
+pub data ReportPage { reports: List<Numbered> }
 
 pub data ShownRoute { driver: Name, settled: Bool, waiting_since: Moment?, stops: List<ShownStop> }
 
@@ -81,7 +92,7 @@ spec fn Request.names(self, driver: Name) -> Bool {
     :add(given) => given.driver == driver
     :move(given) => given.driver == driver
     :cancel(given) => given.driver == driver
-    :show(_) | :watch => false
+    :show(_) | :watch | :reports(_) => false
   }
 }
 
@@ -107,6 +118,8 @@ fn carry_out(request: Request) -> Reply {
     :cancel(Cancel { driver, stop }) => change_route(driver, route => route.cancel(stop))
     :show(Show { driver }) => return :route(show_route(driver))
     :watch => {}
+    :reports(Reports { after }) =>
+      return :reports(ReportPage { reports: database.state().reports.page_after(after) })
   }
 
   :ok

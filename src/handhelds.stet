@@ -5,17 +5,18 @@ import json { Json }
 import server/listener
 import ./links { Links }
 import ./pacing { Pacer }
-import ./routes { Cancellation, Name, Route, Update }
-import ./state { change_route, database }
+import ./routes { Cancellation, Name, Outcome, Report, Route, Update, Verdict }
+import ./state { change_route, database, record_report }
 import ./wire
 
-pub type Message = hello(Hello) | ack(Ack) | receipt(Cancellation)
+pub type Message = hello(Hello) | ack(Ack) | receipt(Cancellation) | report(Report)
 pub data Hello { driver: Name }
 pub data Ack { update: Int }
 
 pub Message is Json { tag = :member("type") }
 
-pub type Notice = update(Update) | error(wire.Problem)
+pub type Notice = update(Update) | noted(Noted) | error(wire.Problem)
+pub data Noted { stop: Name, update: Int, outcome: Outcome, result: Verdict }
 
 pub Notice is Json { tag = :member("type") }
 
@@ -61,7 +62,7 @@ fn exchange(edit connection: listener.Connection, driver: Name) {
     news = database.watch(state => state.route(driver) != route)
     line =
       wire.read_line_within(edit connection, timeout, news.key, () => news.is_due()) else continue
-    record_answer(edit pacer, driver, wire.parse<Message>(line))
+    record_answer(edit connection, edit pacer, driver, wire.parse<Message>(line))
   }
 }
 
@@ -73,7 +74,12 @@ fn send_update(edit connection: listener.Connection, edit pacer: Pacer, driver: 
   pacer.note_sent(update.update, Clock.monotonic())
 }
 
-fn record_answer(edit pacer: Pacer, driver: Name, message: Message) {
+fn record_answer(
+  edit connection: listener.Connection,
+  edit pacer: Pacer,
+  driver: Name,
+  message: Message,
+) {
   // It records just what the handheld said. In particular, an ack isn't a receipt.
   claim before Route.accept_receipt(_, receipt) { message is :receipt(given) and given == receipt }
   claim before Route.acknowledge(_, update) { message is :ack(given) and given.update == update }
@@ -85,5 +91,17 @@ fn record_answer(edit pacer: Pacer, driver: Name, message: Message) {
       pacer.note_ack(update)
     }
     :receipt(receipt) => change_route(driver, route => route.accept_receipt(receipt))
+    :report(report) => {
+      verdict = record_report(driver, report)
+      noted = Noted {
+        stop: report.stop,
+        update: report.update,
+        outcome: report.outcome,
+        result: verdict,
+      }
+
+      wire.send(edit connection, Notice.noted(noted))
+      connection.flush()
+    }
   }
 }

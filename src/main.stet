@@ -18,7 +18,7 @@ import ./wire
 data Options {
   dispatchers: net.Address,     // where dispatchers connect
   handhelds: net.Address,       // where handhelds connect
-  data: cli.File?,              // the folder that holds the routes (data by default)
+  data: cli.File?,              // the folder that holds the routes and reports (data by default)
   silent_after: Patience = 2m,  // how long a driver may owe an answer before dispatchers are told
 }
 
@@ -31,7 +31,8 @@ Options is cli.Cli {
 
 // A stop leaves a saved route only by the receipt for its cancellation, or by a cancel before it
 // went out.
-claim before state.State.set_route(saved, driver, route, _) inside state.change_route {
+claim before state.State.set_route(saved, driver, route, _) inside state.change_route,
+    state.record_report {
   every entry in saved.route(driver).entries {
     route.holds(entry.stop)
       or if saved.route(driver).went_out(entry) {
@@ -44,7 +45,7 @@ claim before state.State.set_route(saved, driver, route, _) inside state.change_
   }
 }
 
-claim never uses saved_state.Database.change except [state.change_route]
+claim never uses saved_state.Database.change except [state.change_route, state.record_report]
 
 // Only a dispatcher's request can change what's planned.
 claim never uses Route.add except [dispatchers.carry_out]

@@ -31,7 +31,9 @@ pub fn add_request(driver: Str, stop: Str, address: Str = "Elm St") -> Text {
   "\{\"type\":\"add\",\"driver\":\"{driver}\",\"stop\":\"{stop}\",\"address\":\"{address}\"}"
 }
 
-pub fn add(driver: Str, stop: Str) { expect say("desk", add_request(driver, stop)) == ok }
+pub fn add(driver: Str, stop: Str, address: Str = "Elm St") {
+  expect say("desk", add_request(driver, stop, address)) == ok
+}
 
 pub fn cancel_request(driver: Str, stop: Str) -> Text {
   "\{\"type\":\"cancel\",\"driver\":\"{driver}\",\"stop\":\"{stop}\"}"
@@ -47,14 +49,26 @@ pub fn record(driver: Str) -> Text {
   route.stops.map(stop => "{stop.id}:{stop.status}").join(" ")
 }
 
+// The reports that are listed after that number, each as in "1 ann a delivered".
+pub fn listed(after: Int = 0) -> List<Text> {
+  reply = say("desk", "\{\"type\":\"reports\",\"after\":{after}}")
+  :reports(page) = json.decode<dispatchers.Reply>(reply) else panic("they weren't listed")
+  page.reports.map(numbered => {
+    recorded = numbered.recorded.value
+    "{numbered.report} {recorded.driver} {recorded.stop} {recorded.outcome}"
+  })
+}
+
 // ## Handhelds
 // These return what arrives within a second, as `describe` puts it.
 
-// Puts an update as in "3: a b -c/2", for stops a and b, and cancellation 2 of stop c.
+// Puts an update as in "3: a b -c/2", for stops a and b, and cancellation 2 of stop c. Of an error
+// it gives the code, and of a `noted` the result.
 pub fn describe(lines: Str) -> Text {
   lines.lines()
     .map(line => match json.decode<handhelds.Notice>(line) {
       :error(problem) => problem.code
+      :noted(noted) => Text(noted.result.name)
       :update(update) => {
         var text = "{update.update}:"
         for stop in update.stops { text.add(" {stop.id}") }
@@ -88,6 +102,19 @@ pub fn ack(link: Str, update: Int) -> Text {
 
 pub fn receipt(link: Str, stop: Str, number: Int) -> Text {
   describe(say(link, "\{\"type\":\"receipt\",\"stop\":\"{stop}\",\"cancellation\":{number}}"))
+}
+
+pub fn report_message(stop: Str, update: Int, outcome: Str, note: Str? = none) -> Text {
+  message = json.object()
+    .put("type", "report")
+    .put("stop", stop)
+    .put("update", update)
+    .put("outcome", outcome)
+  if note is some(text) { message.put("note", text).finish() } else { message.finish() }
+}
+
+pub fn report(link: Str, stop: Str, update: Int, outcome: Str, note: Str? = none) -> Text {
+  describe(say(link, report_message(stop, update, outcome, note)))
 }
 
 pub fn heard(link: Str, patience: Duration = 1s) -> Text {

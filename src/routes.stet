@@ -223,6 +223,10 @@ pub fn Route.is_settled(self) -> Bool {
 
 fn Route.position_of(self, id: Name) -> Int? { @entries.find_where(entry => entry.stop.id == id) }
 
+pub fn Route.entry_of(self, id: Name) -> read Entry? {
+  @entries.first_where(entry => entry.stop.id == id)
+}
+
 // Where a stop goes if it's to come before that one, or with none, last.
 fn Route.place_before(self, before: Name?) -> Int {
   id = before else return @entries.size

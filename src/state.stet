@@ -1,11 +1,12 @@
-// The saved routes. A change is on disk before anyone is told of it, so there's never anything that
-// a shutdown or a crash could lose.
+// The saved routes and reports. A change is on disk before anyone is told of it, so there's never
+// anything that a shutdown or a crash could lose.
 import error
 import runtime
 import server/rules
 import server/saved_state
 import server/store
-import ./routes { Name, Refusal, Route }
+import ./reports { Ledger, Recorded }
+import ./routes { Name, Refusal, Report, Route, Verdict }
 import ./saved_rules
 import ./silence
 
@@ -22,7 +23,10 @@ DriverIndexes is store.Indexes<Text, Driver> {
   }
 }
 
-pub type State { drivers: store.Table<Text, Driver, store.InMemory, DriverIndexes> = store.Table() }
+pub type State {
+  drivers: store.Table<Text, Driver, store.InMemory, DriverIndexes> = store.Table(),
+  pub readonly reports: Ledger = Ledger.new(),
+}
 
 pub State is store.Tables
 
@@ -140,5 +144,22 @@ pub fn change_route<T: Copy + Owned, E: Copy + Owned>(
     }
 
     outcome
+  })
+}
+
+// Finishes the stop and numbers its report in one change, so that a crash can't part the two. It
+// returns once that's on disk.
+pub fn record_report(driver: Name, report: Report) -> Verdict {
+  database.change(rules.no_caller(), (state, tx) => {
+    var route = state.route(driver)
+    verdict = route.accept_report(report)
+    if verdict is :recorded {
+      tx.allow_when_full()
+      entry = route.entry_of(report.stop) else panic("a reported stop stays on the record")
+      state.reports.append(Recorded.new(driver, report, entry, tx.now))
+      state.set_route(driver, route, tx.now)
+    }
+
+    verdict
   })
 }

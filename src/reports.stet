@@ -1,0 +1,54 @@
+// The fleet's recorded reports, in the order of their numbers. They outlast their stops.
+import format { Flat }
+import json { Json }
+import server/store
+import ./routes { Address, Entry, Name, Note, Outcome, Report }
+
+const page_size = 500
+
+pub data Recorded is Json {
+  driver: Name,
+  stop: Name,
+  address: Address,
+  outcome: Outcome,
+  note: Note?,
+  at: Moment,
+  while_canceling: Bool,
+}
+
+// `entry` is the stop that was reported.
+pub fn Recorded.new(driver: Name, report: Report, entry: Entry, at: Moment) -> Recorded {
+  Recorded {
+    driver,
+    stop: entry.stop.id,
+    address: entry.stop.address,
+    outcome: report.outcome,
+    note: report.note,
+    at,
+    while_canceling: entry.change is :canceled,
+  }
+}
+
+pub data Numbered is Json { report: Int, recorded: Flat<Recorded> }
+
+pub type Ledger {
+  rows: store.Table<Int, Recorded> = store.Table(),
+  pub readonly latest: Size = 0,  // the latest number that was given
+}
+
+pub Ledger is store.Tables
+
+pub fn Ledger.new() -> Ledger { Ledger {} }
+
+pub fn Ledger.append(edit self, take recorded: Recorded) {
+  @latest += 1
+  @rows.insert(@latest, recorded)
+}
+
+pub fn Ledger.page_after(self, after: Int) -> List<Numbered> {
+  @rows.all()
+    .after(after)
+    .limit(page_size)
+    .to_list()
+    .map(((report, recorded)) => Numbered { report, recorded: Flat(recorded) })
+}
