@@ -6,18 +6,27 @@ import tasks
 import server/listener
 import ./reports { Numbered }
 import ./routes { Address, Name, Refusal, Route, Status, Stop }
-import ./state { Driver, change_route, database }
+import ./state { Driver, change_route, database, dismiss_reports }
 import ./wire
 
 const watch_interval = 1s
 const never_woken = tasks.Notify.new()
 
-pub type Request = add(Add) | move(Move) | cancel(Cancel) | show(Show) | watch | reports(Reports)
+pub type Request =
+  | add(Add)
+  | move(Move)
+  | cancel(Cancel)
+  | show(Show)
+  | watch
+  | reports(Reports)
+  | dismiss(Dismiss)
+
 pub data Add { driver: Name, stop: Name, address: Address, before: Name? = none }
 pub data Move { driver: Name, stop: Name, before: Name? = none }
 pub data Cancel { driver: Name, stop: Name }
 pub data Show { driver: Name }
 pub data Reports { after: ReportNumber = 0 }
+pub data Dismiss { through: ReportNumber }
 
 pub type ReportNumber = Int where it >= 0
 
@@ -66,7 +75,13 @@ pub fn serve(edit connection: listener.Connection, silent_after: Duration) {
 
 fn respond(request: Request) -> Reply {
   // A change is confirmed only once it's on disk.
-  claim if result is :ok and request is not :watch { change_route returned _ }
+  claim if result is :ok and request is not :watch {
+    if request is :dismiss(given) {
+      dismiss_reports(given.through) returned _
+    } else {
+      change_route returned _
+    }
+  }
 
   carry_out(request) catch e {
     match e {
@@ -92,7 +107,7 @@ spec fn Request.names(self, driver: Name) -> Bool {
     :add(given) => given.driver == driver
     :move(given) => given.driver == driver
     :cancel(given) => given.driver == driver
-    :show(_) | :watch | :reports(_) => false
+    :show(_) | :watch | :reports(_) | :dismiss(_) => false
   }
 }
 
@@ -120,6 +135,7 @@ fn carry_out(request: Request) -> Reply {
     :watch => {}
     :reports(Reports { after }) =>
       return :reports(ReportPage { reports: database.state().reports.page_after(after) })
+    :dismiss(Dismiss { through }) => dismiss_reports(through)
   }
 
   :ok

@@ -45,7 +45,11 @@ claim before state.State.set_route(saved, driver, route, _) inside state.change_
   }
 }
 
-claim never uses saved_state.Database.change except [state.change_route, state.record_report]
+claim never uses saved_state.Database.change except [
+  state.change_route,
+  state.record_report,
+  state.dismiss_page,
+]
 
 // Only a dispatcher's request can change what's planned.
 claim never uses Route.add except [dispatchers.carry_out]

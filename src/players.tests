@@ -59,6 +59,10 @@ pub fn listed(after: Int = 0) -> List<Text> {
   })
 }
 
+pub fn dismiss_request(through: Int) -> Text { "\{\"type\":\"dismiss\",\"through\":{through}}" }
+
+pub fn dismiss(through: Int) { expect say("desk", dismiss_request(through)) == ok }
+
 // ## Handhelds
 // These return what arrives within a second, as `describe` puts it.
 

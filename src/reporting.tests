@@ -3,8 +3,8 @@ import json
 import tasks
 import server/scenarios { close, wait, write_bytes, write_bytes_until }
 import ./players {
-  ack, add, add_request, cancel, describe, dial, heard, hello, listed, ok, receipt, record, report,
-  report_message, say, show, with_relay,
+  ack, add, add_request, cancel, describe, dial, dismiss, dismiss_request, heard, hello, listed, ok,
+  receipt, record, report, report_message, say, show, with_relay,
 }
 
 fn is_refused(request: Str, code: Str) -> Bool {
@@ -158,5 +158,41 @@ test "drivers who report at once share the numbers, and a page has 500" with sce
     }
 
     expect drivers.all(driver => stops.all(stop => seen.has("{driver} {stop} delivered")))
+
+    dismiss(599)  // That's more than one page.
+    expect listed() == second[99..]
+  })
+}
+
+test "dismissing discards just the reports up to that number, and changes no route" with scenarios {
+  with_relay(() => {
+    dismiss(0)
+    expect is_refused(dismiss_request(1), "unknown_report")
+    set_out("ann", ["a", "b", "c", "d"])
+    for stop in ["a", "b", "c"] { _ = report("ann", stop, 1, "failed") }
+    route = show("ann")
+
+    for through in [4, Int.max_value()] {
+      expect is_refused(dismiss_request(through), "unknown_report")
+    }
+
+    expect listed().size == 3
+    for through in [2, 2, 1] {
+      dismiss(through)
+      expect listed() == ["3 ann c failed"] and show("ann") == route
+    }
+
+    expect report("ann", "a", 1, "failed") == "repeat"
+  })
+}
+
+test "a report's number can't be negative, and a dismiss needs one" with scenarios {
+  with_relay(() => {
+    bad = each(
+      `{"type":"reports","after":-1}`,
+      `{"type":"dismiss","through":-1}`,
+      `{"type":"dismiss"}`,
+    )
+    expect is_refused(bad, "bad_message")
   })
 }

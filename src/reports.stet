@@ -2,7 +2,7 @@
 import format { Flat }
 import json { Json }
 import server/store
-import ./routes { Address, Entry, Name, Note, Outcome, Report }
+import ./routes { Address, Entry, Name, Note, Outcome, Refusal, Report }
 
 const page_size = 500
 
@@ -51,4 +51,11 @@ pub fn Ledger.page_after(self, after: Int) -> List<Numbered> {
     .limit(page_size)
     .to_list()
     .map(((report, recorded)) => Numbered { report, recorded: Flat(recorded) })
+}
+
+// Discards the oldest reports up to that number, a page at most. Returns whether more are left.
+pub fn Ledger.dismiss_page(edit self, through: Int) -> Bool {
+  if through > @latest { fail Refusal.unknown_report }
+  for number in @rows.all().through(through).limit(page_size).keys() { @rows.remove(number) }
+  not @rows.all().through(through).limit(1).keys().is_empty()
 }

@@ -76,6 +76,7 @@ pub table Refusal   | message: Str {
   unknown_stop      | "that stop isn't on the route"
   unknown_place     | "the stop to put it before isn't on the route"
   route_full        | "the route has no room for another stop"
+  unknown_report    | "no report has had that number yet"
 }
 
 pub type Route {

@@ -163,3 +163,19 @@ pub fn record_report(driver: Name, report: Report) -> Verdict {
     verdict
   })
 }
+
+fn dismiss_page(through: Int) -> Bool {
+  database.change(rules.no_caller(), (state, tx) => {
+    tx.allow_when_full()
+    state.reports.dismiss_page(through)
+  })
+}
+
+// Discards the reports up to that number, and returns once that's on disk. Each page is a change of
+// its own, so a long backlog holds up nobody, and needs little memory.
+pub fn dismiss_reports(through: Int) {
+  var has_more = dismiss_page(through)
+  while has_more {
+    has_more = dismiss_page(through) catch error.Error(failure) { fail failure.as_partly_done() }
+  }
+}
