@@ -1,4 +1,5 @@
-// What's owed to a driver has to outlast a shutdown, a crash, a power failure and a bad disk.
+// What's owed to a driver, and what they've reported, has to outlast a shutdown, a crash, a power
+// failure and a bad disk.
 import json
 import tasks
 import server/scenarios {
@@ -7,8 +8,8 @@ import server/scenarios {
 }
 import ./handhelds
 import ./players {
-  ack, add, add_request, cancel, cancel_request, dial, heard, hello, ok, receipt, record, say, show,
-  with_relay,
+  ack, add, add_request, cancel, cancel_request, dial, dismiss, dismiss_request, heard, hello,
+  listed, ok, receipt, record, report, report_message, say, show, with_relay,
 }
 
 fn redial_desk() { connect_to("desk", scenarios.port) }
@@ -205,5 +206,107 @@ test "whatever fails, confirmed changes reach the van, and it has no stop off th
     expect show("ann").contains(`"settled":true`) and held == recorded_stops()
     if was_added { expect held.has("b") }
     if was_canceled { expect not held.has("a") }
+  })
+}
+
+// ## Reports
+
+test "reports, their numbers and their dismissal outlast a crash" with scenarios {
+  with_relay(() => {
+    for stop in ["s1", "s2"] { add("ann", stop) }
+    expect hello("van", "ann") == "1: s1 s2" and ack("van", 1) == ""
+    expect report("van", "s1", 1, "delivered") == "recorded | 2: s2"
+    if each(true, false) { kill() } else { power_loss() }
+    start([])
+    redial_desk()
+    expect listed() == ["1 ann s1 delivered"] and hello("van", "ann") == "2: s2"
+    expect say("desk", dismiss_request(2)).contains(`"code":"unknown_report"`)
+    for _ in 0..2 { dismiss(1) }
+
+    if each(true, false) { send_sigterm() } else { power_loss() }
+    start([])
+    redial_desk()
+    expect hello("van", "ann") == "2: s2"
+    expect report("van", "s1", 1, "delivered") == "repeat" and listed() == []
+    expect report("van", "s2", 2, "delivered") == "recorded" and listed() == ["2 ann s2 delivered"]
+  })
+}
+
+test "a report that can't be saved isn't noted or listed, and takes no number" with scenarios {
+  with_relay(() => {
+    add("ann", "a")
+    expect hello("van", "ann") == "1: a" and ack("van", 1) == ""
+    set_disk_fault(each(:error, :full))
+    expect report("van", "a", 1, "delivered") == "try_later"
+    expect listed() == [] and record("ann") == "a:acknowledged"
+
+    set_disk_fault(:ok)
+    wait(10s)
+    expect hello("van", "ann") == "1: a" and report("van", "a", 1, "delivered") == "recorded"
+    expect listed() == ["1 ann a delivered"]
+  })
+}
+
+test "a repeat isn't noted while the report that it repeats is on its way to the disk"
+    with scenarios {
+  with_relay(() => {
+    add("ann", "a")
+    expect hello("old", "ann") == "1: a" and ack("old", 1) == ""
+    set_disk_fault(:slow(3s))
+    expect report("old", "a", 1, "delivered") == ""
+    dial("new")
+    expect say(
+      "new",
+      `{"type":"hello","driver":"ann"}` + "\n" + report_message("a", 1, "delivered"),
+    ) == ""
+    expect listed() == []
+
+    set_disk_fault(:ok)
+    expect heard("new", 5s) == "2: | repeat" and listed() == ["1 ann a delivered"]
+  })
+}
+
+test "on a full disk, a stop can still be reported, and the report dismissed" with scenarios {
+  with_relay(() => {
+    add("ann", "a")
+    fill_disk()
+    expect hello("van", "ann") == "1: a" and report("van", "a", 1, "failed") == "recorded"
+    dismiss(1)
+    expect listed() == []
+  })
+}
+
+// Reports stop a as delivered on a new connection, and returns whether that was noted.
+fn try_to_report(driver: Str) -> Bool {
+  dial(driver)
+  lines = "\{\"type\":\"hello\",\"driver\":\"{driver}\"}\n{report_message("a", 1, "delivered")}"
+  say(driver, lines).contains(`"type":"noted"`)
+}
+
+test "whatever fails, a report is listed once, and just if its stop is finished" with scenarios {
+  with_relay(() => {
+    drivers = ["ann", "bo"]
+    for driver in drivers {
+      add(driver, "a")
+      expect hello(driver, driver) == "1: a"
+    }
+
+    were_noted =
+      simulate(() => tasks.map(drivers, driver => try_to_report(driver) or try_to_report(driver)))
+
+    power_loss()
+    start([])
+    redial_desk()
+    survivors = listed()
+    for at, driver in drivers {
+      is_listed = survivors.any(line => line.contains(driver))
+      if were_noted[at] { expect is_listed }
+      expect record(driver) == if is_listed { "a:delivered" } else { "a:sent" }
+      expect try_to_report(driver)
+    }
+
+    expect listed().first_items(survivors.size) == survivors
+    expect listed().join(", ") is "1 ann a delivered, 2 bo a delivered"
+      | "1 bo a delivered, 2 ann a delivered"
   })
 }

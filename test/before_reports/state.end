@@ -1,0 +1,2 @@
+
+2419404356 3460 22 2 1410
