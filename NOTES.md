@@ -34,6 +34,8 @@
 - Waits are measured by the machine's clock. If that's set back, a driver whose wait now seems to begin over a minute in the future counts as silent too. So a driver who doesn't answer is never off the list for longer than `--silent-after` and a minute at a stretch, once the clock is left alone.
 - If the relay can't save an exchange with a handheld, it sends the error `try_later` and closes the connection. What's owed is kept, and goes out once it can be saved.
 - New stops get `not_saved` once the data takes a quarter of the memory limit (`STET_MEMORY`, or else the machine's), to leave room for sending the stops that were accepted. Memory comes back slowly as stops are removed, and at once on a restart.
+- Reports take memory until they're dismissed, and count toward that quarter. Once the data takes 40% of the limit and 500 reports are waiting, a new one gets `try_later`, to leave room for sending routes and listing reports.
+- A `dismiss` of over 500 reports discards them 500 at a time, oldest first. If it's cut short, it gets `maybe_saved` or no reply, and can be sent again.
 - A connected van takes memory too: 70 to 200 KB with a route of 100 stops. If there isn't enough for the whole fleet, connections are refused, reset or told `try_later`, and nothing that's owed is lost.
 - On a full disk, new stops are refused first. Other changes then draw on a small reserve, so a large route or a busy fleet soon gets `not_saved` and `try_later` too.
 - A shutdown doesn't wait for answers, and gives a blocked write up to 4 seconds.

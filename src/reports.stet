@@ -45,6 +45,8 @@ pub fn Ledger.append(edit self, take recorded: Recorded) {
   @rows.insert(@latest, recorded)
 }
 
+pub fn Ledger.has_full_page(self) -> Bool { @rows.size() >= page_size }
+
 pub fn Ledger.page_after(self, after: Int) -> List<Numbered> {
   @rows.all()
     .after(after)

@@ -94,14 +94,20 @@ fn State.set_route(edit self, driver: Name, take route: Route, now: Moment) {
   @drivers.put(driver, Driver { route, waiting_since })
 }
 
+fn uses_less_memory_than(percent: Int) -> Bool {
+  limit = runtime.read(:memory_limit) else return true
+  used = runtime.read(:memory_long_lived) else return true
+  used < limit / 100 * percent
+}
+
 // The store refuses to grow at 75% of the memory limit, so new stops end at a third of that. A row
 // can double when it's sent, since it then lists its stops' names again, and rewriting many rows at
 // once leaves about as much again in part-used pages.
-fn has_room_for_stops() -> Bool {
-  limit = runtime.read(:memory_limit) else return true
-  used = runtime.read(:memory_long_lived) else return true
-  used < limit / 4
-}
+fn has_room_for_stops() -> Bool { uses_less_memory_than(25) }
+
+// Reports go on after new stops have ended, since a handheld's receipts wait behind them. But they
+// too have to leave room for sending routes, and for listing the reports.
+fn has_room_for_reports() -> Bool { uses_less_memory_than(40) }
 
 // This is a function of its own so that a claim can name what `apply` did.
 fn edited<T: Copy + Owned, E: Copy + Owned>(
@@ -150,10 +156,16 @@ pub fn change_route<T: Copy + Owned, E: Copy + Owned>(
 // Finishes the stop and numbers its report in one change, so that a crash can't part the two. It
 // returns once that's on disk.
 pub fn record_report(driver: Name, report: Report) -> Verdict {
+  has_room = has_room_for_reports()
   database.change(rules.no_caller(), (state, tx) => {
     var route = state.route(driver)
     verdict = route.accept_report(report)
     if verdict is :recorded {
+      // Memory comes back slowly, so one page is always allowed. Dismissing then helps at once.
+      if not has_room and state.reports.has_full_page() {
+        fail error.new(507, "there's no memory for more reports until some are dismissed")
+      }
+
       tx.allow_when_full()
       entry = route.entry_of(report.stop) else panic("a reported stop stays on the record")
       state.reports.append(Recorded.new(driver, report, entry, tx.now))

@@ -4,36 +4,8 @@ import exec
 import io
 import net
 import tasks
-import ./support/clients { Client, about, free_ports, settle, start_relay, stop_relay, take_update }
-
-const memory_limit = 32 << 20
-
-data Shape { stops: Int, address_size: Int }
-
-// A route as far as the relay accepted it.
-data Accepted { driver: Text, stops: Int }
-
-// Plans routes of that shape until a stop is refused. Each stop's name is as long as it may be.
-fn fill_memory(dispatchers: net.Port, prefix: Str, shape: Shape) -> List<Accepted> {
-  var desk = Client.new(dispatchers), routes = List<Accepted>()
-  address = "x".repeat(shape.address_size)
-  for n in 0..memory_limit / (64 + shape.address_size) / shape.stops {
-    driver = "{prefix}-{n}"
-    for stops in 0..shape.stops {
-      request = about("add", driver).put("stop", stops.zero_pad(64)).put("address", address)
-      desk.send(request.finish())
-      reply = desk.receive()
-      if reply.at("type").text() == "ok" { continue }
-      if reply.at("code").text() != "not_saved" { panic("a stop was refused for another reason") }
-      if stops > 0 { routes.push(Accepted { driver, stops }) }
-      return routes
-    }
-
-    routes.push(Accepted { driver, stops: shape.stops })
-  }
-
-  panic("the memory never filled")
-}
+import ./support/clients { free_ports, settle, start_relay, stop_relay, take_update }
+import ./support/filling { Accepted, Shape, fill_memory, memory_limit }
 
 // Takes the route and acknowledges it. This fails only if the link does.
 fn collect(handhelds: net.Port, route: Accepted) {

@@ -1,0 +1,32 @@
+// Fills the built relay's memory with stops.
+import net
+import ./clients { Client, about }
+
+pub const memory_limit = 32 << 20
+
+pub data Shape { stops: Int, address_size: Int }
+
+// A route as far as the relay accepted it.
+pub data Accepted { driver: Text, stops: Int }
+
+// Plans routes of that shape until a stop is refused. Each stop's name is as long as it may be.
+pub fn fill_memory(dispatchers: net.Port, prefix: Str, shape: Shape) -> List<Accepted> {
+  var desk = Client.new(dispatchers), routes = List<Accepted>()
+  address = "x".repeat(shape.address_size)
+  for n in 0..memory_limit / (64 + shape.address_size) / shape.stops {
+    driver = "{prefix}-{n}"
+    for stops in 0..shape.stops {
+      request = about("add", driver).put("stop", stops.zero_pad(64)).put("address", address)
+      desk.send(request.finish())
+      reply = desk.receive()
+      if reply.at("type").text() == "ok" { continue }
+      if reply.at("code").text() != "not_saved" { panic("a stop was refused for another reason") }
+      if stops > 0 { routes.push(Accepted { driver, stops }) }
+      return routes
+    }
+
+    routes.push(Accepted { driver, stops: shape.stops })
+  }
+
+  panic("the memory never filled")
+}
