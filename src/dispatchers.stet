@@ -4,7 +4,7 @@ import error
 import json { Json }
 import tasks
 import server/listener
-import ./reports { Numbered }
+import ./reports { Ledger, Numbered }
 import ./routes { Address, Name, Refusal, Route, Status, Stop }
 import ./state { Driver, change_route, database, dismiss_reports }
 import ./wire
@@ -125,6 +125,9 @@ fn carry_out(request: Request) -> Reply {
   }
 
   claim before Route.cancel(_, id) { request is :cancel(given) and id == given.stop }
+  claim before Ledger.dismiss_page(_, number) {
+    request is :dismiss(given) and number == given.through
+  }
 
   match request {
     :add(Add { driver, stop, address, before }) =>

@@ -49,6 +49,7 @@ fn serve_driver(edit connection: listener.Connection) {
 fn exchange(edit connection: listener.Connection, driver: Name) {
   // One driver's answers never count for another.
   claim before change_route(changed, _) { changed == driver }
+  claim before record_report(reporter, _) { reporter == driver }
 
   var pacer = Pacer.new()
   loop {
@@ -83,6 +84,7 @@ fn record_answer(
   // It records just what the handheld said. In particular, an ack isn't a receipt.
   claim before Route.accept_receipt(_, receipt) { message is :receipt(given) and given == receipt }
   claim before Route.acknowledge(_, update) { message is :ack(given) and given.update == update }
+  claim before Route.accept_report(_, report) { message is :report(given) and given == report }
 
   match message {
     :hello(_) => fail wire.bad_message("a connection has just one hello")

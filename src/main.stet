@@ -10,6 +10,7 @@ import server/saved_state
 import ./dispatchers
 import ./handhelds
 import ./links { Links }
+import ./reports { Ledger }
 import ./routes { Route }
 import ./state { database }
 import ./wire
@@ -60,10 +61,24 @@ claim never uses Route.cancel except [dispatchers.carry_out]
 claim never uses Route.accept_receipt except [handhelds.record_answer]
 claim never uses Route.acknowledge except [handhelds.record_answer]
 
+// Only a handheld can report a stop, and only a dispatcher can dismiss the report.
+claim never uses Route.accept_report except [handhelds.record_answer]
+claim never uses Ledger.dismiss_page except [dispatchers.carry_out]
+
+// No stop is finished without its report being saved.
+claim never uses Route.accept_report except [state.record_report]
+
 // An update is sent only once the change that issued it is on disk.
 claim before wire.send<handhelds.Notice>(_, notice) inside handhelds.serve {
   if notice is :update(update) {
     last state.change_route<routes.Update> returned saved and saved == update
+  }
+}
+
+// A report is noted only once it's on disk, since the handheld then stops repeating it.
+claim before wire.send<handhelds.Notice>(_, notice) inside handhelds.serve {
+  if notice is :noted(noted) {
+    last state.record_report returned verdict and verdict == noted.result
   }
 }
 

@@ -40,7 +40,12 @@ pub Ledger is store.Tables
 
 pub fn Ledger.new() -> Ledger { Ledger {} }
 
+pub spec fn Ledger.saved(self, number: Int) -> Recorded? { @rows.row(number) }
+
 pub fn Ledger.append(edit self, take recorded: Recorded) {
+  claim @latest == old @latest + 1 and @saved(@latest) == old recorded
+  claim (old self).saved(@latest) is none and @rows.differs_only_at(old @rows, @latest)
+
   @latest += 1
   @rows.insert(@latest, recorded)
 }
@@ -57,6 +62,12 @@ pub fn Ledger.page_after(self, after: Int) -> List<Numbered> {
 
 // Discards the oldest reports up to that number, a page at most. Returns whether more are left.
 pub fn Ledger.dismiss_page(edit self, through: Int) -> Bool {
+  claim fails == (through > @latest) and @latest == old @latest
+  claim every number: Int {
+    @saved(number) == (old self).saved(number)
+      or (succeeds and number <= through and @saved(number) is none)
+  }
+
   if through > @latest { fail Refusal.unknown_report }
   for number in @rows.all().through(through).limit(page_size).keys() { @rows.remove(number) }
   not @rows.all().through(through).limit(1).keys().is_empty()

@@ -91,6 +91,13 @@ pub type Route {
   // No change is put off beyond the next update.
   claim every entry in @entries { entry.update - 1 <= @sent }
 
+  // A stop that hasn't gone out has no outcome, and no report can count for it.
+  claim every entry in @entries {
+    if entry.change == :added and entry.update > @sent {
+      entry.outcome is none and entry.listed_from > @sent
+    }
+  }
+
   // No stop is on the record twice.
   // allow(slow-guard): a route has at most `max_stops` entries.
   claim every i in 0..@entries.size {
@@ -128,6 +135,28 @@ pub type Route {
     @sent >= old @sent and every entry in @entries {
       entry.update > old @sent
         or any was in old @entries { entry == Entry { ..was, outcome: entry.outcome } }
+    }
+  }
+
+  // A stop counts as listed from the update after it joined the record, whatever happens to it
+  // there.
+  claim every method {
+    every entry in @entries {
+      if any was in old @entries { was.stop.id == entry.stop.id } {
+        any was in old @entries {
+          was.stop == entry.stop and was.listed_from == entry.listed_from
+        }
+      } else {
+        entry.listed_from == old @sent + 1
+      }
+    }
+  }
+
+  // Only a report gives a stop an outcome.
+  claim every method except [accept_report] {
+    every entry in @entries {
+      entry.outcome is none
+        or any was in old @entries { was.stop == entry.stop and was.outcome == entry.outcome }
     }
   }
 
@@ -260,6 +289,19 @@ pub fn Route.add(edit self, stop: Stop, before: Name?) {
         and entry.change != :canceled
         and entry.outcome is none
         and entry.update > @sent
+    }
+  }
+
+  // A try begins with the next update, unless this only withdraws a cancellation.
+  claim if succeeds {
+    every entry in @entries {
+      if entry.stop.id == stop.id {
+        if any was in old @entries { was.stop == stop and was.outcome is none } {
+          any was in old @entries { was.stop == stop and was.tried_from == entry.tried_from }
+        } else {
+          entry.tried_from == @sent + 1
+        }
+      }
     }
   }
 
@@ -451,7 +493,33 @@ pub fn Route.accept_receipt(edit self, receipt: Cancellation) {
   })
 }
 
+spec fn Route.is_about(self, report: Report, entry: Entry) -> Bool {
+  entry.stop.id == report.stop and entry.listed_from <= report.update <= @sent
+}
+
+spec fn is_old_news(report: Report, entry: Entry) -> Bool {
+  match report.outcome {
+    :delivered => entry.outcome is some(:delivered)
+    :failed => entry.outcome is not none or report.update < entry.tried_from
+  }
+}
+
 pub fn Route.accept_report(edit self, report: Report) -> Verdict {
+  claim (result == :unknown) == not any was in old @entries { (old self).is_about(report, was) }
+  claim every was in old @entries {
+    if (old self).is_about(report, was) { (result == :repeat) == is_old_news(report, was) }
+  }
+
+  // Nothing changes but the outcome of the stop whose report is recorded.
+  claim if result != :recorded { identical(self, old self) }
+  claim @entries.size == (old @entries).size and every i, was in old @entries {
+    if result == :recorded and was.stop.id == report.stop {
+      @entries[i] == Entry { ..was, outcome: report.outcome }
+    } else {
+      @entries[i] == was
+    }
+  }
+
   at = @position_of(report.stop) else return :unknown
   entry = @entries[at]
   if report.update < entry.listed_from or report.update > @sent { return :unknown }

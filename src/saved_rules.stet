@@ -23,7 +23,15 @@ pub fn keeps_stops_that_went_out(before: Route, after: Route) -> Bool {
   })
 }
 
-// Only an answer from the handheld starts a wait again, so no dispatcher can hide a silent driver.
+// A delivered stop stays delivered for as long as it's on the record.
+pub fn keeps_deliveries(before: Route, after: Route) -> Bool {
+  before.entries.all(was => {
+    was.outcome is not some(:delivered)
+      or after.entries.all(now => now.stop.id != was.stop.id or now.outcome is some(:delivered))
+  })
+}
+
+// Only an ack or a receipt starts a wait again, so no dispatcher can hide a silent driver.
 pub fn keeps_waiting(before: Driver, after: Driver) -> Bool {
   has_ack = after.route.acknowledged > before.route.acknowledged
   has_receipt = before.route.entries.any(was => {

@@ -1,5 +1,5 @@
 // A rule that allowed too much would be proved too, so these try each rule on bad changes.
-import ./routes { Address, Cancellation, Stop }
+import ./routes { Address, Cancellation, Outcome, Report, Stop }
 
 fn queued(address: Address = "Elm") -> Route {
   var route = Route.new()
@@ -22,6 +22,12 @@ fn canceled(take route: Route) -> Route {
   route
 }
 
+fn finished(outcome: Outcome) -> Route {
+  var route = sent(queued())
+  _ = route.accept_report(Report { stop: "a", update: 1, outcome })
+  route
+}
+
 test "a route's numbers can't go back" {
   expect keeps_numbers(queued(), acknowledged(sent(queued())))
   expect not keeps_numbers(sent(queued()), Route.new())
@@ -40,6 +46,12 @@ test "a stop can leave before it goes out, or once its cancellation has" {
   var after = copy before
   after.accept_receipt(Cancellation { stop: "a", cancellation: 2 })
   expect after.entries == [] and keeps_stops_that_went_out(before, after)
+}
+
+test "a delivery can't be undone, but a failure can" {
+  expect not keeps_deliveries(finished(:delivered), each(sent(queued()), finished(:failed)))
+  expect keeps_deliveries(finished(:delivered), canceled(finished(:delivered)))
+  expect keeps_deliveries(finished(:failed), sent(queued()))
 }
 
 test "a wait can start again only after an answer" {

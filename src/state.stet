@@ -48,6 +48,22 @@ pub State is saved_state.Stored {
     proved require every name: Text {
       saved_rules.keeps_waiting(before.saved(name), after.saved(name))
     }
+
+    proved require every name: Text {
+      saved_rules.keeps_deliveries(before.saved(name).route, after.saved(name).route)
+    }
+
+    // Reports take the numbers in turn, and none is skipped.
+    proved require after.reports.latest == before.reports.latest
+      or (after.reports.latest == before.reports.latest + 1
+        and after.reports.saved(after.reports.latest) is not none)
+
+    // A report is never altered, and its number never goes to another.
+    proved require every number: Int {
+      after.reports.saved(number) is none
+        or after.reports.saved(number) == before.reports.saved(number)
+        or before.reports.latest < number <= after.reports.latest
+    }
   }
 }
 
@@ -129,6 +145,7 @@ pub fn change_route<T: Copy + Owned, E: Copy + Owned>(
   database.change(rules.no_caller(), (state, tx) => {
     claim state.drivers.differs_only_at(old state.drivers, driver)
     claim State.set_route called or identical(state, old state)
+    claim identical(state.reports, old state.reports)
 
     // All that `apply` does to the driver's route is saved.
     claim if succeeds {
@@ -153,11 +170,47 @@ pub fn change_route<T: Copy + Owned, E: Copy + Owned>(
   })
 }
 
+// Whether the latest report says what the driver did, and agrees with its stop on their route.
+spec fn State.ends_with_report(self, driver: Name, report: Report) -> Bool {
+  @reports.saved(@reports.latest) is some(latest)
+    and latest.driver == driver
+    and latest.stop == report.stop
+    and latest.outcome == report.outcome
+    and latest.note == report.note
+    and any entry in @saved(driver).route.entries {
+      entry.stop.id == latest.stop
+        and entry.stop.address == latest.address
+        and entry.outcome == latest.outcome
+        and (entry.change == :canceled) == latest.while_canceling
+    }
+}
+
 // Finishes the stop and numbers its report in one change, so that a crash can't part the two. It
 // returns once that's on disk.
 pub fn record_report(driver: Name, report: Report) -> Verdict {
+  claim if succeeds { saved_state.Database.change returned _ }
+
   has_room = has_room_for_reports()
   database.change(rules.no_caller(), (state, tx) => {
+    claim state.drivers.differs_only_at(old state.drivers, driver)
+    claim if succeeds {
+      last Route.accept_report(_, report) returned given and given == result
+    }
+
+    // A recorded report finishes its stop and is saved once. No other changes anything.
+    claim if succeeds and result == :recorded {
+      state.reports.latest == old state.reports.latest + 1
+        and state.ends_with_report(driver, report)
+    } else {
+      identical(state, old state)
+    }
+
+    claim every number: Int {
+      if number <= old state.reports.latest {
+        state.reports.saved(number) == (old state).reports.saved(number)
+      }
+    }
+
     var route = state.route(driver)
     verdict = route.accept_report(report)
     if verdict is :recorded {
@@ -177,7 +230,11 @@ pub fn record_report(driver: Name, report: Report) -> Verdict {
 }
 
 fn dismiss_page(through: Int) -> Bool {
+  claim if succeeds { saved_state.Database.change returned _ }
+
   database.change(rules.no_caller(), (state, tx) => {
+    claim identical(state.drivers, old state.drivers)
+
     tx.allow_when_full()
     state.reports.dismiss_page(through)
   })
@@ -186,6 +243,8 @@ fn dismiss_page(through: Int) -> Bool {
 // Discards the reports up to that number, and returns once that's on disk. Each page is a change of
 // its own, so a long backlog holds up nobody, and needs little memory.
 pub fn dismiss_reports(through: Int) {
+  claim if succeeds { last dismiss_page(through) returned false }
+
   var has_more = dismiss_page(through)
   while has_more {
     has_more = dismiss_page(through) catch error.Error(failure) { fail failure.as_partly_done() }
