@@ -276,6 +276,26 @@ test "on a full disk, a stop can still be reported, and the report dismissed" wi
   })
 }
 
+test "a dismiss that fails partway is maybe_saved, and can be sent again" with scenarios {
+  set_time_limit(120s)
+  with_relay(() => {
+    for n in 0..251 { add("ann", "{n}") }
+    _ = hello("van", "ann")
+    for outcome in ["failed", "delivered"] {
+      _ = say("van", List.filled_by(251, n => report_message("{n}", 1, outcome)).join("\n"))
+    }
+
+    main_host().edit_disk(disk => { disk.syncs_before_failure = 1 })
+    expect say("desk", dismiss_request(502)).contains(`"code":"maybe_saved"`)
+    expect listed() == ["501 ann 249 delivered", "502 ann 250 delivered"]
+
+    main_host().edit_disk(disk => { disk.syncs_before_failure = none })
+    wait(10s)
+    dismiss(502)
+    expect listed() == []
+  })
+}
+
 // Reports stop a as delivered on a new connection, and returns whether that was noted.
 fn try_to_report(driver: Str) -> Bool {
   dial(driver)
