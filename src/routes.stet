@@ -160,6 +160,17 @@ pub type Route {
     }
   }
 
+  // Only adding a stop again makes the record forget which of its tries have failed.
+  claim every method except [add, accept_report] {
+    every entry in @entries {
+      any was in old @entries {
+        was.stop == entry.stop
+          and was.outcome == entry.outcome
+          and was.tried_from == entry.tried_from
+      }
+    }
+  }
+
 pub spec fn Route.went_out(self, entry: Entry) -> Bool {
   entry.change != :added or entry.update <= @sent
 }
