@@ -1,7 +1,7 @@
 # Notes
 
 ## Open questions
-- **Which update first listed a stop that was canceled before the relay took reports?** The older relay didn't save that for a stop that was being canceled, or whose cancellation was withdrawn. We count such a stop as listed from update 1, so that no real delivery is turned away. A report for an earlier stop of that name would count for it too, but no handheld should have one: reports come before receipts, and the older relay hung up on a report.
+- **Should a cleared stop leave the record without a receipt?** The ticket for `clear` doesn't say when a cleared stop is gone, and SPEC.md keeps an acknowledged stop until the receipt for its cancellation (rule 1). So `clear` cancels the delivered stops, and each goes with its receipt. While a van is out of reach, its cleared stops show as `canceling`, count toward the 1,000 and keep their names, and its driver becomes silent. Freeing them at once would take an exception to rule 1.
 
 ## Rules that must always hold
 1. A stop that a driver has, or may have, stays on the record, with its address, until the handheld returns the receipt for that very cancellation.
@@ -14,6 +14,9 @@
 8. A recorded report is listed exactly once until it's dismissed, however often it's repeated and however the relay stops. Reports are numbered from 1 with no gaps, and no number is reused.
 9. Once a stop is recorded as delivered, no later update lists it, and its outcome never changes.
 10. A report finishes only the stop that it was made for, never a later one with the same name.
+11. Clearing touches only that driver's delivered stops. Every other stop keeps its status and its order.
+12. A clear is made whole or not at all, and one that was confirmed isn't undone, however the relay stops.
+13. Clearing never discards, alters or adds a report.
 
 ## Other rules
 - A route holds 1,000 stops, counting those that are finished or being canceled. A driver's or a stop's name has 1 to 64 bytes, and an address 1 to 500. Names are compared exactly, and a stop's name only has to be unique on its route.
@@ -23,6 +26,8 @@
 - Canceling a stop that's already being canceled succeeds, and keeps the first cancellation. Such a stop can't be moved, or named in `before`.
 - A stop that's added again while it's being canceled shows as `queued`, and has to be acknowledged again, even if the cancellation never went out. Canceling it again still takes a receipt. The same goes for a failed stop that's added again.
 - Withdrawing a cancellation starts another try only if the stop had failed. Otherwise a `failed` from before the cancellation still counts.
+- A delivered stop that's already being canceled shows as `canceling`, so `clear` doesn't count it, and it keeps its first cancellation.
+- In data from before the relay took reports, a stop that was being canceled, or whose cancellation was withdrawn, counts as listed from update 1. So a report for an earlier stop of that name counts for it too.
 - An `add` whose `before` is unknown gets `unknown_place`, whatever else is wrong with it.
 - A report that doesn't change what updates list causes no update, and starts no wait. That's a report of a stop that's being canceled, or a `delivered` for one that shows as `failed`.
 - An update counts as having gone out once the relay starts to send it, even if the link turns out to be dead.
