@@ -15,6 +15,7 @@ type Step =
   | add(Id, Street, before: Id?)
   | move(Id, before: Id?)
   | cancel(Id)
+  | clear
   | send
   | lose_update
   | deliver_update
@@ -147,6 +148,13 @@ fn World.cancel(edit self, id: Name) {
   @plan.retain(stop => stop.id != id)
 }
 
+fn World.clear(edit self) {
+  delivered = @exposed.keys().filter(id => @ending_of(id) is some(:delivered))
+  expect @route.clear() == delivered.size
+  @canceling.extend(delivered)
+  if not delivered.is_empty() { @is_exposed_changed = true }
+}
+
 fn World.send(edit self) {
   update = @route.issue_update()
   @pacer.note_sent(update.update, @clock())
@@ -264,6 +272,7 @@ fn World.run(edit self, step: Step) {
       @add(Stop { id: Name(id.name), address: Address(street.name) }, name_of(before))
     :move(id, before) => @move(Name(id.name), name_of(before))
     :cancel(id) => @cancel(Name(id.name))
+    :clear => @clear()
     :send => @send()
     :lose_update => _ = @in_flight.pop_front()
     :deliver_update => @deliver_update()

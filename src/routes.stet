@@ -220,6 +220,8 @@ pub fn Route.new() -> Route { Route {} }
 
 fn Entry.is_planned(self) -> Bool { @change is not :canceled and @outcome is none }
 
+fn Entry.can_be_cleared(self) -> Bool { @change is not :canceled and @outcome is some(:delivered) }
+
 fn Route.driver_may_have(self, entry: Entry) -> Bool {
   entry.change is not :added or entry.update <= @sent
 }
@@ -408,6 +410,18 @@ pub fn Route.cancel(edit self, id: Name) {
   } else {
     @entries.remove(at)
   }
+}
+
+// Cancels every stop that shows as delivered, and returns how many there were. They all went out,
+// so each stays on the record until its receipt.
+pub fn Route.clear(edit self) -> Int {
+  count = @entries.count(entry => entry.can_be_cleared())
+  update = @sent + 1
+  for edit entry in @entries {
+    if entry.can_be_cleared() { entry = Entry { ..entry, change: :canceled, update } }
+  }
+
+  count
 }
 
 // ## The exchange with the handheld

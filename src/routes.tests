@@ -200,3 +200,35 @@ test "a report that doesn't change what updates list leaves nothing to send" {
   route.acknowledge(route.issue_update().update)
   expect route.report(each("a", "b"), 1, :delivered) == :recorded and not route.has_unsent_changes()
 }
+
+// ## Clearing
+
+test "clearing cancels just the stops that show as delivered" {
+  var route = sent_route_of(["a", "b", "c", "d", "e"])
+  for id in ["a", "c", "e"] { expect route.report(Name(id), 1, :delivered) == :recorded }
+  expect route.report("b", 1, :failed) == :recorded
+  route.cancel("c")
+  route.add(stop("f"), none)
+  _ = route.issue_update()
+  route.add(stop("g"), none)
+
+  expect route.clear() == 2
+  expect route.statuses()
+    == [:canceling, :failed, :canceling, :acknowledged, :canceling, :sent, :queued]
+  expect route.issue_update().cancellations.map(sent => "{sent.stop}/{sent.cancellation}")
+    == ["a/3", "c/2", "e/3"]
+
+  before = copy route
+  expect route.clear() == 0 and route == before
+}
+
+test "the receipt for a withdrawn cancellation doesn't remove a cleared stop" {
+  var route = sent_route_of(["a"])
+  route.cancel("a")
+  withdrawn = route.issue_update().cancellations[0]
+  route.add(stop("a"), none)
+  expect route.report("a", 1, :delivered) == :recorded and route.clear() == 1
+  expect route.issue_update().cancellations == [Cancellation { stop: "a", cancellation: 3 }]
+  route.accept_receipt(withdrawn)
+  expect route.statuses() == [:canceling]
+}
