@@ -27,6 +27,10 @@ pub fn say(connection: Str, line: Str) -> Text {
 
 // ## Dispatchers
 
+pub fn is_refused(request: Str, code: Str) -> Bool {
+  say("desk", request).contains("\"code\":\"{code}\"")
+}
+
 pub fn add_request(driver: Str, stop: Str, address: Str = "Elm St") -> Text {
   "\{\"type\":\"add\",\"driver\":\"{driver}\",\"stop\":\"{stop}\",\"address\":\"{address}\"}"
 }
@@ -48,6 +52,10 @@ pub fn record(driver: Str) -> Text {
   :route(route) = json.decode<dispatchers.Reply>(show(driver)) else panic("it wasn't shown")
   route.stops.map(stop => "{stop.id}:{stop.status}").join(" ")
 }
+
+pub fn waiting_since(driver: Str) -> Text { json.parse(show(driver)).at("waiting_since").text() }
+
+pub fn all_reports() -> Text { say("desk", `{"type":"reports"}`) }
 
 // The reports that are listed after that number, each as in "1 ann a delivered".
 pub fn listed(after: Int = 0) -> List<Text> {
@@ -102,6 +110,12 @@ pub fn hello(link: Str, driver: Str) -> Text {
 
 pub fn ack(link: Str, update: Int) -> Text {
   describe(say(link, "\{\"type\":\"ack\",\"update\":{update}}"))
+}
+
+// Gives the driver those stops in update 1, which they acknowledge on a link of their own name.
+pub fn set_out(driver: Str, stops: [Str]) {
+  for stop in stops { add(driver, stop) }
+  expect hello(driver, driver) == "1: {stops.join(" ")}" and ack(driver, 1) == ""
 }
 
 pub fn receipt(link: Str, stop: Str, number: Int) -> Text {

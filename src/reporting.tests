@@ -1,22 +1,10 @@
 // Scenes in which drivers report their stops, and dispatchers read the reports.
-import json
 import tasks
 import server/scenarios { close, wait, write_bytes, write_bytes_until }
 import ./players {
-  ack, add, add_request, cancel, describe, dial, dismiss, dismiss_request, heard, hello, listed, ok,
-  receipt, record, report, report_message, say, show, with_relay,
-}
-
-fn is_refused(request: Str, code: Str) -> Bool {
-  say("desk", request).contains("\"code\":\"{code}\"")
-}
-
-fn all_reports() -> Text { say("desk", `{"type":"reports"}`) }
-
-// Gives the driver those stops in update 1, which they acknowledge on a link of their own name.
-fn set_out(driver: Str, stops: [Str]) {
-  for stop in stops { add(driver, stop) }
-  expect hello(driver, driver) == "1: {stops.join(" ")}" and ack(driver, 1) == ""
+  ack, add, add_request, all_reports, cancel, describe, dial, dismiss, dismiss_request, heard,
+  hello, is_refused, listed, ok, receipt, record, report, report_message, say, set_out, show,
+  waiting_since, with_relay,
 }
 
 test "a delivered stop leaves the updates, and its name can be used again after its receipt"
@@ -88,8 +76,6 @@ test "each try of a stop can fail once, and a delivery can follow" with scenario
     expect first.contains(`"note":"gate locked"`) and rest?.contains(`"note"`) == false
   })
 }
-
-fn waiting_since(driver: Str) -> Text { json.parse(show(driver)).at("waiting_since").text() }
 
 test "a report isn't an ack, and doesn't restart a wait" with scenarios {
   with_relay(() => {
