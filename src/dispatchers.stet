@@ -16,6 +16,7 @@ pub type Request =
   | add(Add)
   | move(Move)
   | cancel(Cancel)
+  | clear(Clear)
   | show(Show)
   | watch
   | reports(Reports)
@@ -24,6 +25,7 @@ pub type Request =
 pub data Add { driver: Name, stop: Name, address: Address, before: Name? = none }
 pub data Move { driver: Name, stop: Name, before: Name? = none }
 pub data Cancel { driver: Name, stop: Name }
+pub data Clear { driver: Name }
 pub data Show { driver: Name }
 pub data Reports { after: ReportNumber = 0 }
 pub data Dismiss { through: ReportNumber }
@@ -34,11 +36,13 @@ pub Request is Json { tag = :member("type") }
 
 pub type Reply =
   | ok
+  | cleared(Cleared)
   | route(ShownRoute)
   | silent(SilentDrivers)
   | reports(ReportPage)
   | error(wire.Problem)
 
+pub data Cleared { count: Int }
 pub data SilentDrivers { drivers: List<Text> }
 pub data ReportPage { reports: List<Numbered> }
 
@@ -107,6 +111,7 @@ spec fn Request.names(self, driver: Name) -> Bool {
     :add(given) => given.driver == driver
     :move(given) => given.driver == driver
     :cancel(given) => given.driver == driver
+    :clear(given) => given.driver == driver
     :show(_) | :watch | :reports(_) | :dismiss(_) => false
   }
 }
@@ -134,6 +139,8 @@ fn carry_out(request: Request) -> Reply {
       change_route(driver, route => route.add(Stop { id: stop, address }, before))
     :move(Move { driver, stop, before }) => change_route(driver, route => route.move(stop, before))
     :cancel(Cancel { driver, stop }) => change_route(driver, route => route.cancel(stop))
+    :clear(Clear { driver }) =>
+      return :cleared(Cleared { count: change_route(driver, route => route.clear()) })
     :show(Show { driver }) => return :route(show_route(driver))
     :watch => {}
     :reports(Reports { after }) =>

@@ -45,6 +45,12 @@ pub fn cancel_request(driver: Str, stop: Str) -> Text {
 
 pub fn cancel(driver: Str, stop: Str) { expect say("desk", cancel_request(driver, stop)) == ok }
 
+pub fn clear_request(driver: Str) -> Text { "\{\"type\":\"clear\",\"driver\":\"{driver}\"}" }
+
+pub fn clear(driver: Str) -> Text { say("desk", clear_request(driver)) }
+
+pub fn cleared(count: Int) -> Text { "\{\"type\":\"cleared\",\"count\":{count}}" }
+
 pub fn show(driver: Str) -> Text { say("desk", "\{\"type\":\"show\",\"driver\":\"{driver}\"}") }
 
 // The relay's record of a route, as in "a:sent b:queued".
