@@ -8,8 +8,9 @@ import server/scenarios {
 }
 import ./handhelds
 import ./players {
-  ack, add, add_request, cancel, cancel_request, dial, dismiss, dismiss_request, heard, hello,
-  listed, ok, receipt, record, report, report_message, say, show, with_relay,
+  ack, add, add_request, all_reports, cancel, cancel_request, clear, cleared, dial, dismiss,
+  dismiss_request, heard, hello, listed, ok, receipt, record, report, report_message, say, set_out,
+  show, with_relay,
 }
 
 fn redial_desk() { connect_to("desk", scenarios.port) }
@@ -328,5 +329,72 @@ test "whatever fails, a report is listed once, and just if its stop is finished"
     expect listed().first_items(survivors.size) == survivors
     expect listed().join(", ") is "1 ann a delivered, 2 bo a delivered"
       | "1 bo a delivered, 2 ann a delivered"
+  })
+}
+
+// ## Clearing
+
+test "a confirmed clear outlasts a crash, and so does the report" with scenarios {
+  with_relay(() => {
+    set_out("ann", ["s1", "s2"])
+    expect report("ann", "s1", 1, "delivered") == "recorded | 2: s2" and ack("ann", 2) == ""
+    expect clear("ann") == cleared(1)
+    if each(true, false) { kill() } else { power_loss() }
+    start([])
+    redial_desk()
+    expect hello("ann", "ann") == "3: s2 -s1/3"
+    expect ack("ann", 3) == "" and receipt("ann", "s1", 3) == ""
+    expect record("ann") == "s2:acknowledged" and listed() == ["1 ann s1 delivered"]
+  })
+}
+
+const before_clearing = "a:delivered b:failed c:delivered"
+const after_clearing = "a:canceling b:failed c:canceling"
+
+fn finish_three_stops() {
+  set_out("ann", ["a", "b", "c"])
+  for (stop, outcome) in [("a", "delivered"), ("b", "failed"), ("c", "delivered")] {
+    _ = report("ann", stop, 1, outcome)
+  }
+
+  expect ack("ann", 2) == "3:" and ack("ann", 3) == "" and record("ann") == before_clearing
+}
+
+test "a clear that can't be saved says so, and can be sent again" with scenarios {
+  with_relay(() => {
+    finish_three_stops()
+    set_disk_fault(:error)
+    expect clear("ann").contains(`"code":"maybe_saved"`)
+    expect clear("ann").contains(`"code":"not_saved"`)  // The store now knows that the disk is bad.
+    expect record("ann") == before_clearing and heard("ann") == ""
+
+    set_disk_fault(:ok)
+    wait(10s)
+    expect clear("ann") == cleared(2) and record("ann") == after_clearing
+  })
+}
+
+test "on a full disk, delivered stops can still be cleared" with scenarios {
+  with_relay(() => {
+    finish_three_stops()
+    fill_disk()
+    expect clear("ann") == cleared(2) and heard("ann") == "4: -a/4 -c/4"
+    for stop in ["a", "c"] { expect receipt("ann", stop, 4) == "" }
+    expect record("ann") == "b:failed"
+  })
+}
+
+test "whatever fails, a clear is made whole or not at all, and changes no report" with scenarios {
+  with_relay(() => {
+    finish_three_stops()
+    reports = all_reports()
+    was_confirmed = simulate(() => clear("ann") == cleared(2))
+
+    power_loss()
+    start([])
+    redial_desk()
+    survivors = record("ann")
+    expect survivors == after_clearing or (survivors == before_clearing and not was_confirmed)
+    expect all_reports() == reports
   })
 }
