@@ -80,13 +80,15 @@ pub fn take_update(handhelds: net.Port, driver: Str) -> (Client, json.Doc) {
   (van, update)
 }
 
-// Answers one update in full, and checks that this settles the route with that many stops.
+// Answers one update in full, and checks that this settles the route with that many stops,
+// besides the finished ones.
 pub fn settle(
   dispatchers: net.Port,
   handhelds: net.Port,
   driver: Str,
   stops: Int,
   cancellations: Int,
+  finished: Int = 0,
 ) {
   (van, update) = take_update(handhelds, driver)
   if update.at("type").text() != "update" { panic("{driver} got an error, and no update") }
@@ -105,7 +107,10 @@ pub fn settle(
   for _ in 0..600 {
     desk.send(about("show", driver).finish())
     route = desk.receive()
-    if route.at("settled").bool() and route.at("stops").items().count() == stops { return }
+    if route.at("settled").bool() and route.at("stops").items().count() == stops + finished {
+      return
+    }
+
     _ = tasks.sleep(100ms)
   }
 
