@@ -87,6 +87,11 @@ fn respond(request: Request) -> Reply {
     }
   }
 
+  // So is a clear, whose count is the one that its save returned.
+  claim if result is :cleared(cleared) {
+    last change_route<Int> returned count and count == cleared.count
+  }
+
   carry_out(request) catch e {
     match e {
       Refusal(refusal) => :error(wire.Problem { code: refusal.name, message: refusal.message })
@@ -130,9 +135,13 @@ fn carry_out(request: Request) -> Reply {
   }
 
   claim before Route.cancel(_, id) { request is :cancel(given) and id == given.stop }
+  claim before Route.clear(_) { request is :clear(_) }
   claim before Ledger.dismiss_page(_, number) {
     request is :dismiss(given) and number == given.through
   }
+
+  // A change to a route takes one save, so it's made whole or not at all.
+  claim change_route.calls.size <= 1
 
   match request {
     :add(Add { driver, stop, address, before }) =>

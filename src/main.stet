@@ -56,6 +56,7 @@ claim never uses saved_state.Database.change except [
 claim never uses Route.add except [dispatchers.carry_out]
 claim never uses Route.move except [dispatchers.carry_out]
 claim never uses Route.cancel except [dispatchers.carry_out]
+claim never uses Route.clear except [dispatchers.carry_out]
 
 // Only a handheld's answer can confirm anything.
 claim never uses Route.accept_receipt except [handhelds.record_answer]

@@ -415,6 +415,22 @@ pub fn Route.cancel(edit self, id: Name) {
 // Cancels every stop that shows as delivered, and returns how many there were. They all went out,
 // so each stays on the record until its receipt.
 pub fn Route.clear(edit self) -> Int {
+  claim result == (old @entries).count(was => (old self).status_of(was) == :delivered)
+  claim if result == 0 { identical(self, old self) }
+
+  // Those stops' cancellations wait for the next update. The rest keep their places and statuses.
+  claim @entries.size == (old @entries).size and every i, was in old @entries {
+    if (old self).status_of(was) == :delivered {
+      @entries[i] == Entry { ..was, change: :canceled, update: @entries[i].update }
+        and @entries[i].update == @sent + 1
+    } else {
+      @entries[i] == was and @status_of(was) == (old self).status_of(was)
+    }
+  }
+
+  // A driver never loses a stop that's still to be made, or a dispatcher one that failed.
+  claim every was in old @entries { was.outcome is some(:delivered) or @entries.has(was) }
+
   count = @entries.count(entry => entry.can_be_cleared())
   update = @sent + 1
   for edit entry in @entries {
