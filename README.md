@@ -28,12 +28,13 @@ Each message is one line of JSON over TCP, and its `type` says what it is. A mes
 | `add` | `driver`, `stop`, `address`, and maybe `before` | Adds a stop before another one, or else last. One that's being canceled can be added again only at the same address, which withdraws the cancellation. So can a failed one, which queues another try. A delivered one can't, until it has left the record |
 | `move` | `driver`, `stop`, and maybe `before` | Moves a stop in the same way |
 | `cancel` | `driver`, `stop` | Cancels a stop. One that never went out just vanishes |
+| `clear` | `driver` | Cancels every stop that shows as `delivered`, in one change, and replies `{"type":"cleared","count":140}` once that's saved. Each shows as `canceling` until its receipt, which frees its name and its room on the route |
 | `show` | `driver` | Replies with the `route`: its `stops`, whether it's `settled`, and if not, `waiting_since` when. Each stop's `status` is `queued`, `sent`, `acknowledged`, `delivered`, `failed` or `canceling` |
 | `watch` | | From now on, sends `{"type":"silent","drivers":["ann"]}` whenever the list of silent drivers changes. It starts out empty |
 | `reports` | maybe `after` (0 by default) | Replies with the first 500 `reports` numbered above that, in order. Each has `report` (its number), `driver`, `stop`, `address`, `outcome`, any `note`, `at` (when it was recorded) and `while_canceling` |
 | `dismiss` | `through` | Discards the reports numbered up to that. They outlast their stops, and take memory until they're dismissed |
 
-The other requests get `{"type":"ok"}`, or an `error` with a `message` and a `code`: `duplicate_stop`, `still_canceling`, `already_delivered`, `unknown_stop`, `unknown_place`, `route_full`, `unknown_report` (for a number that hasn't been given yet), `not_saved` or `maybe_saved`. After the last of those, `show` tells what happened. With no reply, the change may still be on its way, so it can yet be made after a `show` that lacks it.
+The other requests get `{"type":"ok"}`, or an `error` with a `message` and a `code`: `duplicate_stop`, `still_canceling`, `already_delivered`, `unknown_stop`, `unknown_place`, `route_full`, `unknown_report` (for a number that hasn't been given yet), `not_saved` or `maybe_saved`. A `clear` can get the last two as well. After `maybe_saved`, `show` tells what happened. With no reply, the change may still be on its way, so it can yet be made after a `show` that lacks it.
 
 ### Handhelds
 A handheld connects, sends `{"type":"hello","driver":"ann"}`, and gets updates:
@@ -55,7 +56,7 @@ A handheld reports a stop as `delivered` or `failed`, with the latest update in 
 | `repeat` | The stop was already delivered, or this is a `failed` for a try that already failed |
 | `recorded` | Otherwise, so `delivered` may follow `failed`. Only this changes anything |
 
-A reported stop is finished. It keeps its place in `show`, but updates no longer list it, and it can't be moved or named in `before`. It leaves the record only by `cancel` and the receipt. A stop that's being canceled can be reported too, and stays `canceling`. A report is neither an ack nor a receipt.
+A reported stop is finished. It keeps its place in `show`, but updates no longer list it, and it can't be moved or named in `before`. It leaves the record only by `cancel` or `clear`, and then the receipt. A stop that's being canceled can be reported too, and stays `canceling`. A report is neither an ack nor a receipt.
 
 ## What's proved
 The proofs take the store's word that it saves and indexes rows correctly.
@@ -66,6 +67,7 @@ Of one route's record (src/routes.stet):
 - `add`, `move` and `cancel` are refused exactly when a stop or a place is unknown, a stop that's added is already planned, delivered or on the record at another address, or there's no room. A stop that's finished or being canceled counts as unknown for `move` and `before`. A refusal changes nothing.
 - An added or moved stop goes where it was asked for, and the other stops keep their order. A route never grows beyond 1,000 stops, counting those that are finished or being canceled.
 - Canceling a stop that went out leaves a cancellation. Canceling one that didn't removes it.
+- `clear` cancels exactly the stops that show as `delivered`, and counts them. Every other stop keeps its status and its place. With a count of 0, nothing changes.
 - An update has exactly the planned stops, in their order, and exactly the unconfirmed cancellations. It lists no finished stop. However many changes it carries, they take one number, and a retry with nothing new keeps that number.
 - A route is settled exactly when its latest update is acknowledged and listed just its planned stops, in their order, with no change since and no receipt missing.
 - A report's result is as in the table above. A recorded one changes only its stop's outcome, and any other changes nothing. Nothing else gives a stop an outcome.
@@ -76,15 +78,15 @@ Of every change to the saved routes and reports, whatever code makes it (src/sta
 - A driver has a `waiting_since` exactly when their route isn't settled, and only an ack or a receipt starts it again. The search for silent drivers finds just those who have waited for as long as it's told, and those whose wait is dated over a minute in the future.
 - A delivered stop stays delivered for as long as it's on the record.
 - A recorded report is saved once, under the next number, in the change that finishes its stop. It has the handheld's outcome and note, the stop's address, and whether the stop was being canceled. No number is skipped or reused.
-- A saved report is never altered, and is discarded only by a dispatcher's `dismiss` through its number or a later one. A `dismiss` changes no route, and is refused as unknown exactly when its number hasn't been given.
+- A saved report is never altered, and is discarded only by a dispatcher's `dismiss` through its number or a later one. A dispatcher's change to a route, such as a `clear`, leaves the reports as they were. A `dismiss` changes no route, and is refused as unknown exactly when its number hasn't been given.
 
 Of timing (src/pacing.stet and src/silence.stet):
 - Whenever a route isn't settled, an update falls due: at once on a new connection, and otherwise within a minute of the last one. While an update has no ack, the next on that connection isn't due for at least 5 seconds.
 - The wait for a driver doesn't start again until the oldest update that they owe an answer for is confirmed, with its cancellations.
 
 Of the connections (src/dispatchers.stet, src/handhelds.stet and src/main.stet):
-- A dispatcher's change gets `ok`, and a handheld is sent an update or a `noted`, only after a save has succeeded, and the update or the result is the one that the save returned. A save keeps all that its change did to the route.
-- A stop is added, moved or canceled only by a dispatcher's request of that kind, with the values in it, on the route that it names.
+- A dispatcher's change gets `ok` or `cleared`, and a handheld is sent an update or a `noted`, only after a save has succeeded, and the count, the update or the result is the one that the save returned. A save keeps all that its change did to the route.
+- A stop is added, moved, canceled or cleared only by a dispatcher's request of that kind, with the values in it, on the route that it names. Each such request makes at most one save.
 - An ack, a receipt or a report is recorded only from a handheld's message of that kind, with the values in it. A handheld's connection changes just one driver's route.
 - Those say what a save may do. That each request, answer and update is in fact applied to the route is only tested.
 
@@ -92,12 +94,14 @@ Of the connections (src/dispatchers.stet, src/handhelds.stet and src/main.stet):
 - The exact retry times, when the wait for a driver does start again, and that a handheld ends up with the planned route, against a plain model over a link that loses and repeats messages and reconnects (src/model.tests).
 - By running the whole program on a simulated network (src/main.tests): reading and writing the messages, what `show` reports, which refusal a request gets, sending an update when it falls due, telling watchers after `--silent-after`, even if the clock is set back, and that a stuck van holds up nobody.
 - That `reports` lists each saved report once, in order and with its time, and that a `dismiss` leaves none of those that it names (src/reporting.tests).
+- That a `clear` replies with its count, that its stops go once the handheld answers, and that dispatchers who clear at once count each stop once (src/clearing.tests).
 - That an older relay's data opens, and which reports count for its stops (src/upgrade.tests).
 - Which of a driver's connections is served, in every order of their hellos (src/links.tests).
 - The limits on sizes, stalled lines and blocked writes (src/limits.tests).
-- That what's owed or reported outlasts a shutdown, a crash, a power failure or a bad disk, and what can still be done on a full one (src/recovery.tests).
+- That what's owed, reported or cleared outlasts a shutdown, a crash, a power failure or a bad disk, and what can still be done on a full one (src/recovery.tests).
 - The built program, with 200 vans, the largest route, a restart and full memory (test/fleet.stet), and, for three shapes of route, that the stops that it accepts before its memory is full can all be delivered (test/memory.stet).
 - That routes still go out, and reports can be listed and dismissed, once reports have taken all the memory that they may (test/backlog.stet).
+- That a full route can be cleared, and so can the largest one while new stops are refused for lack of memory (test/clearing.stet).
 
 ## What's checked at run time
 Names, addresses and notes are checked for size as they're read. A route that's read from disk is checked for a repeated stop, for impossible update numbers, and for an outcome on a stop that never went out. Saving a report checks that no other has its number. The rules about changes are proved, so they aren't checked again.
