@@ -140,6 +140,7 @@ pub fn change_route<T: Copy + Owned, E: Copy + Owned>(
   apply: pure fn(edit Route) -> T fails E uses nothing,
 ) -> T fails E | error.Error {
   claim if succeeds { saved_state.Database.change returned _ }
+  claim saved_state.Database.change.calls.size <= 1
 
   has_room = has_room_for_stops()
   database.change(rules.no_caller(), (state, tx) => {
