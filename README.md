@@ -59,12 +59,16 @@ A handheld reports a stop as `delivered` or `failed`, with the latest update in 
 A reported stop is finished. It keeps its place in `show`, but updates no longer list it, and it can't be moved or named in `before`. It leaves the record only by `cancel` or `clear`, and then the receipt. A stop that's being canceled can be reported too, and stays `canceling`. A report is neither an ack nor a receipt.
 
 ## What's proved
-The proofs take the store's word that it saves and indexes rows correctly.
+The proofs take the store's word that it saves and indexes rows correctly. They say what each change does, and when it may be made. It's only tested that the relay does carry out each message, and that its replies and updates say what these rules worked out. Nor is it proved that a change can be saved: one that the rules allow may still get `not_saved` or `try_later`.
 
-Of one route's record (src/routes.stet):
+Of one route's record (src/routes.stet), on which a stop is *planned* unless it's finished or being canceled:
 - Every stop in an update is recorded as having gone out. Nothing but a receipt takes such a stop off the record, and nothing changes its address.
 - A receipt removes a stop exactly when it names that stop's current cancellation, and that cancellation has been sent. A new cancellation's number is above that of every update so far, so an old receipt can't confirm it.
-- `add`, `move` and `cancel` are refused exactly when a stop or a place is unknown, a stop that's added is already planned, delivered or on the record at another address, or there's no room. A stop that's finished or being canceled counts as unknown for `move` and `before`. A refusal changes nothing.
+- A route refuses a change in exactly these cases, and is then left as it was:
+  - `add`, if the stop is already planned, delivered or on the record at another address, or if it's new and the route has 1,000 stops.
+  - `move`, if the stop isn't planned.
+  - `add` or `move`, if `before` names a stop that isn't planned.
+  - `cancel`, if the stop isn't on the record.
 - An added or moved stop goes where it was asked for, and the other stops keep their order. A route never grows beyond 1,000 stops, counting those that are finished or being canceled.
 - Canceling a stop that went out leaves a cancellation. Canceling one that didn't removes it.
 - `clear` cancels exactly the stops that show as `delivered`, and counts them. Every other stop keeps its status and its place. With a count of 0, nothing changes.
@@ -75,20 +79,22 @@ Of one route's record (src/routes.stet):
 
 Of every change to the saved routes and reports, whatever code makes it (src/state.stet, src/saved_rules.stet, src/reports.stet and src/main.stet):
 - A stop leaves a saved route only by the receipt for its cancellation, or by a cancel before it went out. A route's update numbers never go back, and a change touches one driver's route alone.
-- A driver has a `waiting_since` exactly when their route isn't settled, and only an ack or a receipt starts it again. The search for silent drivers finds just those who have waited for as long as it's told, and those whose wait is dated over a minute in the future.
+- A driver has a `waiting_since` exactly when their route isn't settled, and only an ack or a receipt starts that wait again.
+- The search for silent drivers finds exactly those whose `waiting_since` is at least a given time ago, or over a minute in the future.
 - A delivered stop stays delivered for as long as it's on the record.
 - A recorded report is saved once, under the next number, in the change that finishes its stop. It has the handheld's outcome and note, the stop's address, and whether the stop was being canceled. No number is skipped or reused.
-- A saved report is never altered, and is discarded only by a dispatcher's `dismiss` through its number or a later one. A dispatcher's change to a route, such as a `clear`, leaves the reports as they were. A `dismiss` changes no route, and is refused as unknown exactly when its number hasn't been given.
+- A saved report is never altered, and is discarded only by a dispatcher's `dismiss` through its number or a later one. A dispatcher's change to a route, such as a `clear`, leaves the reports as they were.
+- A `dismiss` changes no route, and discards nothing if its number hasn't been given yet.
 
-Of timing (src/pacing.stet and src/silence.stet):
-- Whenever a route isn't settled, an update falls due: at once on a new connection, and otherwise within a minute of the last one. While an update has no ack, the next on that connection isn't due for at least 5 seconds.
-- The wait for a driver doesn't start again until the oldest update that they owe an answer for is confirmed, with its cancellations.
+Of the rules for timing (src/pacing.stet and src/silence.stet). It's only tested that the relay follows them, and gives them the right times:
+- Whenever a route isn't settled, an update falls due: at once on a new connection, and otherwise within a minute of the last one. While an update has no ack, the next on that connection is due no sooner than 5 seconds after it.
+- The wait for a driver doesn't start again until their oldest unanswered update has both its ack and its receipts.
 
 Of the connections (src/dispatchers.stet, src/handhelds.stet and src/main.stet):
-- A dispatcher's change gets `ok` or `cleared`, and a handheld is sent an update or a `noted`, only after a save has succeeded, and the count, the update or the result is the one that the save returned. A save keeps all that its change did to the route.
+- A dispatcher's change gets `ok` or `cleared` only after a save has succeeded. The same goes for each update or `noted` that a handheld is sent. The count, the update or the result comes from that save.
+- A save keeps all that its change did to the route.
 - A stop is added, moved, canceled or cleared only by a dispatcher's request of that kind, with the values in it, on the route that it names. Each such request makes at most one save.
-- An ack, a receipt or a report is recorded only from a handheld's message of that kind, with the values in it. A handheld's connection changes just one driver's route.
-- Those say what a save may do. That each request, answer and update is in fact applied to the route is only tested.
+- An ack, a receipt or a report is recorded only from a handheld's message of that kind, with the values in it. A handheld's connection changes just one driver's route. That it's the driver in its `hello` is only tested.
 
 ## What's only tested
 - The exact retry times, when the wait for a driver does start again, and that a handheld ends up with the planned route, against a plain model over a link that loses and repeats messages and reconnects (src/model.tests).
