@@ -43,3 +43,56 @@ These aren't counted as bugs, but each could hurt a user. README.md or NOTES.md 
 - Each data file emptied, removed or with a bit flipped, the folder removed while in use, and a second relay on the same data through a link.
 
 Not tried: a full disk, a clock that's set back, and an older relay's data, whose gap the owner has already accepted.
+
+## 2027-01-07, of commit 788aef6
+A second review of the same code, which looked where the first didn't. Two more bugs were found, both on the built program. The bug and the questions above are still open.
+
+### Bug: each report takes longer for every van that's connected, even an idle one
+**Input.** Start a fresh relay, with no memory limit set.
+1. Add s0 to s139, with addresses of 40 bytes, for each of 400 drivers.
+2. Connect each driver's handheld, ack its update, and leave it connected. Every route is now settled.
+3. For 60 of those vans, one after another, report all 140 stops `delivered`, read the `noted` replies, and ack any updates. The other vans send nothing, and are sent nothing.
+
+**The right answer** is 8,400 `recorded` in a few seconds. The same reports take 2.9 seconds if only the van that's reporting is connected. A report changes one driver's route, and SPEC.md has the relay serve "many drivers' handhelds at once", which stay connected to get their updates.
+
+**What it did.** All were `recorded`, but they took 133 seconds, with a core busy throughout. Meanwhile a dispatcher's `add` typically took 22 ms, and not 0.6 ms.
+
+The time grows with the fleet. Here one van sent 140 reports, and then a dispatcher 140 adds, each waiting for its reply:
+
+| Idle vans, with 140 stops each | The reports | The adds |
+|-|-|-|
+| 0 | 0.07 s | 0.08 s |
+| 100 | 0.45 s | 0.07 s |
+| 400 | 2.1 s | 0.07 s |
+| 1,000 | 5.6 s | 0.14 s |
+| 2,000 | 10.8 s | 0.15 s |
+| 4,000 | 20.4 s | 0.29 s |
+
+With 2,000 vans reporting at the pace of an eight-hour day, under 10 reports a second in all, the relay used 74% of a core. It hardly shows when the whole fleet reports at once: 400 vans' 56,000 reports then took 31 seconds.
+
+### Bug: after `maybe_saved`, `show` can say that a change wasn't made, and a restart then makes it
+This takes a failing disk, so it's much rarer.
+
+**Input.**
+1. Add s1 for ann, and have her handheld ack it.
+2. Make the disk refuse both to sync and to truncate, as one may after an I/O error: `strace -f -o /dev/null -e inject=fdatasync,fsync,ftruncate:error=EIO -p PID`.
+3. `cancel` s1, which gets `maybe_saved`, and then `show` ann's route.
+4. Stop the relay with SIGTERM, start it on a working disk, and connect ann again.
+
+**The right answer** is that `show` says the same in steps 3 and 4, or doesn't claim to know in step 3. README.md says "After `maybe_saved`, `show` tells what happened", and warns of a change that's made later only where there was no reply.
+
+**What it did.** In step 3, `show` had s1 `acknowledged` and the route settled, and still did 30 seconds later. The relay exited with 0. After the restart s1 was `canceling`, and ann was sent the cancellation, of a stop that the dispatcher had been shown was still hers. That happened in three runs of three. An `add` came back in the same way, after SIGTERM or SIGKILL. It didn't happen if only the syncs failed, or if the disk recovered while the relay was running.
+
+### For the owner to decide
+- **On a slow link, a change waits behind copies of an update that the van already has.** NOTES.md names queued retries only for a stalled link. A van read steadily at 400 bytes a second, and answered everything, so its 140 stops took 44 seconds. A stop that was canceled as they arrived stayed on the handheld for another 178 seconds, while three more copies of the old route came first. With 1,000 long addresses at 4,000 bytes a second, it was 264 seconds.
+
+### What else was tried, and held
+- 60 stops by SIGKILL, SIGTERM, SIGINT or SIGHUP while 16 drivers' stops were being added, reported and cleared, with names holding NUL, newlines, quotes and lookalike Unicode. No confirmed stop or clear was lost, and the 108,353 reports were each listed once, with no gaps.
+- Data written by the relay of commit a70b985, from before reports, with up to 943 routes, after a crash or a clean stop, and with its memory full. Each route showed as before, and could be sent, reported and cleared. The older relay then refused the data, with exit code 4.
+- A full disk, played by failing the relay's writes with ENOSPC and by a limit on file size, and starting on one. Also failed syncs, and read-only errors. No confirmed change was lost, none that got `not_saved` appeared, and saving resumed once the fault was lifted.
+- The relay's own view of the clock set back 30 seconds and an hour, and forward a year and back. Silent drivers were listed as NOTES.md says.
+- Connections that were always partway through a line for over a minute, or split a line after a long quiet, text that resembles HTTP or TLS, and a dispatcher's reply fed to the handhelds' port.
+- With 32MiB: 40,000 handheld connections in turn, the largest page of reports, and 20 dispatchers who asked for such pages and never read them. Some of those were dropped, and a new dispatcher and van were still served.
+- Restarts with 4,020 routes of 140 stops, and with 60 full ones, each in under a second. Odd values of `--data` and `--silent-after`, and a port in use.
+
+Not tried: a file system that's really full, and a real power failure.
