@@ -1,7 +1,7 @@
 # Notes
 
 ## Open questions
-- **Should a cleared stop leave the record without a receipt?** The ticket for `clear` doesn't say when a cleared stop is gone, and SPEC.md keeps an acknowledged stop until the receipt for its cancellation (rule 1). So `clear` cancels the delivered stops, and each goes with its receipt. While a van is out of reach, its cleared stops show as `canceling`, count toward the 1,000 and keep their names, and its driver becomes silent. Freeing them at once would take an exception to rule 1.
+None.
 
 ## Rules that must always hold
 1. A stop that a driver has, or may have, stays on the record, with its address, until the handheld returns the receipt for that very cancellation.
@@ -26,6 +26,7 @@
 - Canceling a stop that's already being canceled succeeds, and keeps the first cancellation. Such a stop can't be moved, or named in `before`.
 - A stop that's added again while it's being canceled shows as `queued`, and has to be acknowledged again, even if the cancellation never went out. Canceling it again still takes a receipt. The same goes for a failed stop that's added again.
 - Withdrawing a cancellation starts another try only if the stop had failed. Otherwise a `failed` from before the cancellation still counts.
+- While a van is out of reach, its cleared stops count toward the 1,000 and keep their names, and its driver becomes silent. Rule 1 has no exception for them.
 - A delivered stop that's already being canceled shows as `canceling`, so `clear` doesn't count it, and it keeps its first cancellation.
 - In data from before the relay took reports, a stop that was being canceled, or whose cancellation was withdrawn, counts as listed from update 1. So a report for an earlier stop of that name counts for it too.
 - An `add` whose `before` is unknown gets `unknown_place`, whatever else is wrong with it.
