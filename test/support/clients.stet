@@ -80,6 +80,27 @@ pub fn take_update(handhelds: net.Port, driver: Str) -> (Client, json.Doc) {
   (van, update)
 }
 
+// Sends the update's ack, and a receipt for each of its cancellations.
+pub fn answer(van: Client, update: json.Doc) {
+  van.send(json.object().put("type", "ack").put("update", update.at("update").int()).finish())
+  for each in update.at("cancellations").items() {
+    receipt = json.object().put("type", "receipt").put("stop", each.at("stop").text())
+    van.send(receipt.put("cancellation", each.at("cancellation").int()).finish())
+  }
+}
+
+// Waits until the route is settled, with that many stops on its record.
+pub fn await_settled(edit desk: Client, driver: Str, stops: Int) {
+  for _ in 0..6000 {
+    desk.send(about("show", driver).finish())
+    route = desk.receive()
+    if route.at("settled").bool() and route.at("stops").items().count() == stops { return }
+    _ = tasks.sleep(10ms)
+  }
+
+  panic("{driver} never settled")
+}
+
 // Answers one update in full, and checks that this settles the route with that many stops,
 // besides the finished ones.
 pub fn settle(
@@ -92,27 +113,12 @@ pub fn settle(
 ) {
   (van, update) = take_update(handhelds, driver)
   if update.at("type").text() != "update" { panic("{driver} got an error, and no update") }
-  canceled = update.at("cancellations").items().list()
-  if update.at("stops").items().count() != stops or canceled.size != cancellations {
+  if update.at("stops").items().count() != stops
+      or update.at("cancellations").items().count() != cancellations {
     panic("{driver} got the wrong update")
   }
 
-  van.send(json.object().put("type", "ack").put("update", update.at("update").int()).finish())
-  for each in canceled {
-    receipt = json.object().put("type", "receipt").put("stop", each.at("stop").text())
-    van.send(receipt.put("cancellation", each.at("cancellation").int()).finish())
-  }
-
+  answer(van, update)
   var desk = Client.new(dispatchers)
-  for _ in 0..600 {
-    desk.send(about("show", driver).finish())
-    route = desk.receive()
-    if route.at("settled").bool() and route.at("stops").items().count() == stops + finished {
-      return
-    }
-
-    _ = tasks.sleep(100ms)
-  }
-
-  panic("{driver} never settled")
+  await_settled(edit desk, driver, stops + finished)
 }
