@@ -38,4 +38,7 @@ fn main() {
 
   // A route that's nearly all names grows the most when it's sent.
   fill_then_deliver(Shape { stops: 50, address_size: 1 })
+
+  // The store packs a row this small, but only until it's sent.
+  fill_then_deliver(Shape { stops: 13, address_size: 1 })
 }

@@ -4,20 +4,20 @@ import ./clients { Client, about }
 
 pub const memory_limit = 32 << 20
 
-pub data Shape { stops: Int, address_size: Int }
+pub data Shape { stops: Int, address_size: Int, name_size: Int = 64 }
 
 // A route as far as the relay accepted it.
 pub data Accepted { driver: Text, stops: Int }
 
-// Plans routes of that shape until a stop is refused. Each stop's name is as long as it may be.
+// Plans routes of that shape until a stop is refused.
 pub fn fill_memory(dispatchers: net.Port, prefix: Str, shape: Shape) -> List<Accepted> {
   var desk = Client.new(dispatchers), routes = List<Accepted>()
   address = "x".repeat(shape.address_size)
-  for n in 0..memory_limit / (64 + shape.address_size) / shape.stops {
+  for n in 0..memory_limit / (shape.name_size + shape.address_size) / shape.stops {
     driver = "{prefix}-{n}"
     for stops in 0..shape.stops {
-      request = about("add", driver).put("stop", stops.zero_pad(64)).put("address", address)
-      desk.send(request.finish())
+      request = about("add", driver).put("stop", stops.zero_pad(shape.name_size))
+      desk.send(request.put("address", address).finish())
       reply = desk.receive()
       if reply.at("type").text() == "ok" { continue }
       if reply.at("code").text() != "not_saved" { panic("a stop was refused for another reason") }
