@@ -1,7 +1,7 @@
 # Notes
 
 ## Open questions
-None.
+- **May a driver's name ever be retired?** An empty route keeps a small row, so that its update numbers never go back and an old answer can't pass for a new one. Those rows leave stops their whole room until they take 15% of the memory limit, which is 50,000 names in 32 MiB. Beyond that they take room from stops, and rule 14 gives way to rule 1. Only a fleet that keeps making up new names gets there.
 
 ## Rules that must always hold
 1. A stop that a driver has, or may have, stays on the record, with its address, until the handheld returns the receipt for that very cancellation.
@@ -17,6 +17,7 @@ None.
 11. Clearing touches only that driver's delivered stops. Every other stop keeps its status and its order.
 12. A clear is made whole or not at all, and one that was confirmed isn't undone, however the relay stops.
 13. Clearing never discards, alters or adds a report.
+14. A day's work that fits on a fresh relay, with a fifth of its room to spare, fits again once the day before has been cleared away. A relay that's full can still deliver all that it accepted.
 
 ## Other rules
 - A route holds 1,000 stops, counting those that are finished or being canceled. A driver's or a stop's name has 1 to 64 bytes, and an address 1 to 500. Names are compared exactly, and a stop's name only has to be unique on its route.
@@ -39,9 +40,9 @@ None.
 - A driver is silent once something has been owed for `--silent-after` with no answer to the oldest thing owed, whether or not the van is connected. Time while the relay is down counts. A driver who is owed nothing is never silent.
 - Waits are measured by the machine's clock. If that's set back, a driver whose wait now seems to begin over a minute in the future counts as silent too. So a driver who doesn't answer is never off the list for longer than `--silent-after` and a minute at a stretch, once the clock is left alone.
 - If the relay can't save an exchange with a handheld, it sends the error `try_later` and closes the connection. What's owed is kept, and goes out once it can be saved.
-- New stops get `not_saved` once the data takes a quarter of the memory limit (`STET_MEMORY`, or else the machine's), to leave room for sending the stops that were accepted. Memory comes back slowly as stops are removed, and at once on a restart.
-- Reports take memory until they're dismissed, and count toward that quarter. Once the data takes 40% of the limit and 500 reports are waiting, a new one gets `try_later`, to leave room for sending routes and listing reports.
+- New stops get `not_saved` once the stops and reports take a quarter of the memory limit (`STET_MEMORY`, or else the machine's), to leave room for sending the stops that were accepted. That goes by an estimate of their size, so room comes back as soon as a stop leaves the record or a report is dismissed, and a restart adds none. 32 MiB holds about 44,000 stops with addresses of 40 bytes, or over 100,000 in routes of 10 to 16 such stops.
+- Reports take memory until they're dismissed, and count toward that quarter. Once all the data, with the empty routes, takes 40% of the limit, new stops are refused. So is a new report, with `try_later`, if 500 are waiting. That leaves room for sending routes and listing reports.
 - A `dismiss` of over 500 reports discards them 500 at a time, oldest first. If it's cut short, it gets `maybe_saved` or no reply, and can be sent again.
-- A connected van takes memory too: 70 to 200 KB with a route of 100 stops. If there isn't enough for the whole fleet, connections are refused, reset or told `try_later`, and nothing that's owed is lost.
+- A connected van takes memory too: 70 to 200 KB with a route of 100 stops, which doesn't count toward those shares. If there isn't enough for the whole fleet, connections are refused, reset or told `try_later`, and nothing that's owed is lost.
 - On a full disk, new stops are refused first. Other changes then draw on a small reserve, so a large route or a busy fleet soon gets `not_saved` and `try_later` too.
 - A shutdown doesn't wait for answers, and gives a blocked write up to 4 seconds.

@@ -105,9 +105,12 @@ Of the connections (src/dispatchers.stet, src/handhelds.stet and src/main.stet):
 - Which of a driver's connections is served, in every order of their hellos (src/links.tests).
 - The limits on sizes, stalled lines and blocked writes (src/limits.tests).
 - That what's owed, reported or cleared outlasts a shutdown, a crash, a power failure or a bad disk, and what can still be done on a full one (src/recovery.tests).
-- The built program, with 200 vans, the largest route, a restart and full memory (test/fleet.stet), and, for three shapes of route, that the stops that it accepts before its memory is full can all be delivered (test/memory.stet).
+- The built program, with 200 vans, the largest route, a restart and full memory (test/fleet.stet), and, for four shapes of route, that the stops that it accepts before its memory is full can all be delivered (test/memory.stet).
+- That a relay which has been filled and emptied takes its stops again (test/room.stet), for five shapes of route and three ways of emptying them (slow/room.stet), and for four days of 250 vans (slow/days.stet).
 - That routes still go out, and reports can be listed and dismissed, once reports have taken all the memory that they may (test/backlog.stet).
 - That a full route can be cleared, and so can the largest one while new stops are refused for lack of memory (test/clearing.stet).
+
+`stet test --scripts` leaves out the scripts in slow/, which take minutes. Run one from an empty folder, as in `PROGRAM=$PROJECT/tmp/main PORT=7001 stet run $PROJECT/slow/days.stet`.
 
 ## What's checked at run time
 Names, addresses and notes are checked for size as they're read. A route that's read from disk is checked for a repeated stop, for impossible update numbers, and for an outcome on a stop that never went out. Saving a report checks that no other has its number. The rules about changes are proved, so they aren't checked again.

@@ -2,6 +2,7 @@
 import format { Flat }
 import json { Json }
 import server/store
+import ./room
 import ./routes { Address, Entry, Name, Note, Outcome, Refusal, Report }
 
 const page_size = 500
@@ -31,8 +32,17 @@ pub fn Recorded.new(driver: Name, report: Report, entry: Entry, at: Moment) -> R
 
 pub data Numbered is Json { report: Int, recorded: Flat<Recorded> }
 
+// Every report is under the key 0, so that the store keeps their total.
+data ReportIndexes { sizes: store.Index<Int> }
+
+ReportIndexes is store.Indexes<Int, Recorded> {
+  fn add_keys(edit self, _number: Int, recorded: Recorded) {
+    @sizes.add_amount(0, room.report_size(recorded))
+  }
+}
+
 pub type Ledger {
-  rows: store.Table<Int, Recorded> = store.Table(),
+  rows: store.Table<Int, Recorded, store.InMemory, ReportIndexes> = store.Table(),
   pub readonly latest: Size = 0,  // the latest number that was given
 }
 
@@ -51,6 +61,9 @@ pub fn Ledger.append(edit self, take recorded: Recorded) {
 }
 
 pub fn Ledger.has_full_page(self) -> Bool { @rows.size() >= page_size }
+
+// The memory that the reports take, in bytes.
+pub fn Ledger.total_size(self) -> Size { @rows.sum_by(it => it.sizes, 0) }
 
 pub fn Ledger.page_after(self, after: Int) -> List<Numbered> {
   @rows.all()

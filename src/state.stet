@@ -1,11 +1,11 @@
 // The saved routes and reports. A change is on disk before anyone is told of it, so there's never
 // anything that a shutdown or a crash could lose.
 import error
-import runtime
 import server/rules
 import server/saved_state
 import server/store
 import ./reports { Ledger, Recorded }
+import ./room { Load }
 import ./routes { Name, Refusal, Report, Route, Verdict }
 import ./saved_rules
 import ./silence
@@ -15,11 +15,15 @@ const max_clock_lead = 1m
 
 pub data Driver { route: Route = Route.new(), waiting_since: Moment? = none }
 
-data DriverIndexes { waiting_since: store.Index<Moment> }
+// `sizes` has the routes that have stops, all under the key 0, so that the store keeps their total.
+data DriverIndexes { waiting_since: store.Index<Moment>, sizes: store.Index<Int> }
 
 DriverIndexes is store.Indexes<Text, Driver> {
-  fn add_keys(edit self, _name: Text, driver: Driver) {
+  fn add_keys(edit self, name: Text, driver: Driver) {
     if driver.waiting_since is some(since) { @waiting_since.add(since) }
+    if not driver.route.entries.is_empty() {
+      @sizes.add_amount(0, room.route_size(name, driver.route))
+    }
   }
 }
 
@@ -102,6 +106,13 @@ pub fn State.silent_drivers(self, now: Moment, silent_after: Duration) -> List<T
 
 pub fn State.count_awaited(self) -> Int { @drivers.all_by(it => it.waiting_since).count() }
 
+fn State.load(self) -> Load {
+  Load {
+    stops_and_reports: @drivers.sum_by(it => it.sizes, 0) + @reports.total_size(),
+    empty_routes: @drivers.size() - @drivers.count_by(it => it.sizes, 0),
+  }
+}
+
 fn State.set_route(edit self, driver: Name, take route: Route, now: Moment) {
   claim @saved(driver).route == old route and @drivers.differs_only_at(old @drivers, driver)
 
@@ -109,21 +120,6 @@ fn State.set_route(edit self, driver: Name, take route: Route, now: Moment) {
   waiting_since = silence.waiting_since(before.waiting_since, before.route, route, now)
   @drivers.put(driver, Driver { route, waiting_since })
 }
-
-fn uses_less_memory_than(percent: Int) -> Bool {
-  limit = runtime.read(:memory_limit) else return true
-  used = runtime.read(:memory_long_lived) else return true
-  used < limit / 100 * percent
-}
-
-// The store refuses to grow at 75% of the memory limit, so new stops end at a third of that. A row
-// can double when it's sent, since it then lists its stops' names again, and rewriting many rows at
-// once leaves about as much again in part-used pages.
-fn has_room_for_stops() -> Bool { uses_less_memory_than(25) }
-
-// Reports go on after new stops have ended, since a handheld's receipts wait behind them. But they
-// too have to leave room for sending routes, and for listing the reports.
-fn has_room_for_reports() -> Bool { uses_less_memory_than(40) }
 
 // This is a function of its own so that a claim can name what `apply` did.
 fn edited<T: Copy + Owned, E: Copy + Owned>(
@@ -142,7 +138,7 @@ pub fn change_route<T: Copy + Owned, E: Copy + Owned>(
   claim if succeeds { saved_state.Database.change returned _ }
   claim saved_state.Database.change.calls.size <= 1
 
-  has_room = has_room_for_stops()
+  memory_limit = room.memory_limit()
   database.change(rules.no_caller(), (state, tx) => {
     claim state.drivers.differs_only_at(old state.drivers, driver)
     claim State.set_route called or identical(state, old state)
@@ -160,7 +156,7 @@ pub fn change_route<T: Copy + Owned, E: Copy + Owned>(
       // When room is short, new stops are refused first, and the store's reserve goes to the rest.
       if route.entries.size <= before.entries.size {
         tx.allow_when_full()
-      } else if not has_room {
+      } else if not state.load().has_room_for_stops(memory_limit) {
         fail error.new(507, "the memory that's left is kept for sending what's owed")
       }
 
@@ -191,7 +187,7 @@ spec fn State.ends_with_report(self, driver: Name, report: Report) -> Bool {
 pub fn record_report(driver: Name, report: Report) -> Verdict {
   claim if succeeds { saved_state.Database.change returned _ }
 
-  has_room = has_room_for_reports()
+  memory_limit = room.memory_limit()
   database.change(rules.no_caller(), (state, tx) => {
     claim state.drivers.differs_only_at(old state.drivers, driver)
     claim if succeeds {
@@ -215,8 +211,8 @@ pub fn record_report(driver: Name, report: Report) -> Verdict {
     var route = state.route(driver)
     verdict = route.accept_report(report)
     if verdict is :recorded {
-      // Memory comes back slowly, so one page is always allowed. Dismissing then helps at once.
-      if not has_room and state.reports.has_full_page() {
+      // One page is always allowed, so dismissing helps whatever else has taken the room.
+      if state.reports.has_full_page() and not state.load().has_room_for_reports(memory_limit) {
         fail error.new(507, "there's no memory for more reports until some are dismissed")
       }
 
