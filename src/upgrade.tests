@@ -1,32 +1,33 @@
-// Data that the relay saved before it took reports has to open, and its stops have to be
-// reportable.
-import server/scenarios
+// Data that older relays saved has to open, with its reports, and its stops have to be reportable.
+import server/scenarios { connect_to, power_loss, start }
 import ./main
-import ./players { add, addresses, cancel, hello, listed, record, report, say }
+import ./players {
+  add, addresses, cancel, dismiss, dismiss_request, hello, is_refused, listed, record, report, say,
+}
 
-// That relay wrote these files, from which the journal's padding has been cut.
+// The relay wrote these files before it took reports, and the journal's padding has been cut.
 // - Ann acked update 1, which listed s1 and s2, and lost her link. Then s2 was canceled.
 // - Bob's update 1 listed s1 and s2, and update 2 canceled both. Update 3 listed a new s1, after
 //   the receipt for the first, and s2, whose cancellation was withdrawn. Then s3 was added.
-const old_header: [u8] = embed "../test/before_reports/state.0"
-const old_journal: [u8] = embed "../test/before_reports/state.1"
-const old_end: [u8] = embed "../test/before_reports/state.end"
+const before_reports = embed "../test/before_reports/"
 
-fn with_old_data(scene: fn()) {
+// It wrote these while the latest report's number was a field of the State. Ann delivered s1, s2
+// and s3, and those reports were dismissed. Then Bob's s1 failed, as report 4, and he acked update
+// 2, which listed s2.
+const counter_as_field = embed "../test/counter_as_field/"
+
+fn with_old_data(files: [(Str, [u8])], scene: fn()) {
+  paths = files.map(((name, _)) => "data/{name}")
   scenarios.run(
     main.main,
     settings: addresses.map(word => word[..]),
-    files: [
-      ("data/state.0", old_header),
-      ("data/state.1", old_journal),
-      ("data/state.end", old_end),
-    ],
+    files: List.filled_by(files.size, at => (paths[at][..], files[at].1)),
     scene,
   )
 }
 
 test "an older relay's stops can be reported, even one that's being canceled" with scenarios {
-  with_old_data(() => {
+  with_old_data(before_reports, () => {
     expect record("ann") == "s1:acknowledged s2:canceling" and hello("van", "ann") == "2: s1 -s2/2"
     for stop in ["s1", "s2"] { expect report("van", stop, 1, "delivered") == "recorded" }
     expect listed() == ["1 ann s1 delivered", "2 ann s2 delivered"]
@@ -37,7 +38,7 @@ test "an older relay's stops can be reported, even one that's being canceled" wi
 }
 
 test "an older relay's stop is told from an earlier one with its name" with scenarios {
-  with_old_data(() => {
+  with_old_data(before_reports, () => {
     expect record("bob") == "s1:sent s2:sent s3:queued"
     if each(true, false) {
       cancel("bob", "s1")
@@ -49,5 +50,23 @@ test "an older relay's stop is told from an earlier one with its name" with scen
     expect report("van", "s3", 3, "delivered") == "unknown"
     expect report("van", "s1", 3, "delivered") == "recorded"
     expect report("van", "s2", 1, "failed") == "recorded"
+  })
+}
+
+test "an older relay's reports keep their numbers, and the next one follows them" with scenarios {
+  with_old_data(counter_as_field, () => {
+    expect listed() == ["4 bob s1 failed"] and is_refused(dismiss_request(5), "unknown_report")
+    is_dismissed = each(true, false)
+    if is_dismissed { dismiss(4) }
+
+    expect hello("van", "bob") == "2: s2" and report("van", "s2", 2, "failed") == "recorded"
+    expect listed(if is_dismissed { 0 } else { 4 }) == ["5 bob s2 failed"]
+
+    dismiss(5)
+    power_loss()
+    start([])
+    connect_to("desk", scenarios.port)
+    expect hello("van", "bob") == "3:" and report("van", "s2", 2, "delivered") == "recorded"
+    expect listed() == ["6 bob s2 delivered"]
   })
 }

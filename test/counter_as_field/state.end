@@ -1,0 +1,2 @@
+
+4205347630 5313 26 2 1895
