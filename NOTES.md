@@ -18,6 +18,7 @@
 12. A clear is made whole or not at all, and one that was confirmed isn't undone, however the relay stops.
 13. Clearing never discards, alters or adds a report.
 14. A day's work that fits on a fresh relay, with a fifth of its room to spare, fits again once the day before has been cleared away. A relay that's full can still deliver all that it accepted.
+15. A van that's idle adds nothing noticeable to the time of anyone else's messages.
 
 ## Other rules
 - A route holds 1,000 stops, counting those that are finished or being canceled. A driver's or a stop's name has 1 to 64 bytes, and an address 1 to 500. Names are compared exactly, and a stop's name only has to be unique on its route.

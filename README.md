@@ -6,7 +6,7 @@ Relays dispatchers' route changes to drivers' handhelds, over links that drop an
 
 `--data FOLDER` says where the routes and reports are kept (data by default), and `--silent-after 90s` how long a driver may owe an answer before dispatchers are told (2m by default). SIGTERM or Ctrl-C stops the relay. Each change is on disk before it's confirmed or sent, so the next run carries on with whatever is owed, even after a crash. There's no sign-in, so keep both addresses on a private network.
 
-Data from a relay that didn't take reports is upgraded as it's opened. That relay can't open it afterward, so keep a copy if you may go back.
+An older relay's data opens as it is, with any reports and their numbers. That relay may not open it afterward, so keep a copy if you may go back.
 
 To try it, play a dispatcher and a handheld from bash:
 
@@ -101,7 +101,8 @@ Of the connections (src/dispatchers.stet, src/handhelds.stet and src/main.stet):
 - By running the whole program on a simulated network (src/main.tests): reading and writing the messages, what `show` reports, which refusal a request gets, sending an update when it falls due, telling watchers after `--silent-after`, even if the clock is set back, and that a stuck van holds up nobody.
 - That `reports` lists each saved report once, in order and with its time, and that a `dismiss` leaves none of those that it names (src/reporting.tests).
 - That a `clear` replies with its count, that its stops go once the handheld answers, and that dispatchers who clear at once count each stop once (src/clearing.tests).
-- That an older relay's data opens, and which reports count for its stops (src/upgrade.tests).
+- That idle vans add no work to any kind of message (src/idling.tests), and that 1,000 of them don't slow reports on the built relay (slow/idle.stet).
+- That an older relay's data opens, with its reports' numbers, and which reports count for its stops (src/upgrade.tests).
 - Which of a driver's connections is served, in every order of their hellos (src/links.tests).
 - The limits on sizes, stalled lines and blocked writes (src/limits.tests).
 - That what's owed, reported or cleared outlasts a shutdown, a crash, a power failure or a bad disk, and what can still be done on a full one (src/recovery.tests).

@@ -43,21 +43,27 @@ ReportIndexes is store.Indexes<Int, Recorded> {
 
 pub type Ledger {
   rows: store.Table<Int, Recorded, store.InMemory, ReportIndexes> = store.Table(),
-  pub readonly latest: Size = 0,  // the latest number that was given
+  counter: store.Table<Int, Size> = store.Table(),  // Its one row, 0, is the latest number given.
+  older_latest: Size = 0,  // where older relays kept that, which counts until there's such a row
 }
 
-pub Ledger is store.Tables
+pub Ledger is store.Tables { older_latest as "latest" }
 
 pub fn Ledger.new() -> Ledger { Ledger {} }
 
+pub spec fn Ledger.latest(self) -> Size { @counter.row(0) else @older_latest }
+
 pub spec fn Ledger.saved(self, number: Int) -> Recorded? { @rows.row(number) }
 
-pub fn Ledger.append(edit self, take recorded: Recorded) {
-  claim @latest == old @latest + 1 and @saved(@latest) == old recorded
-  claim (old self).saved(@latest) is none and @rows.differs_only_at(old @rows, @latest)
+fn Ledger.read_latest(self) -> Size { @counter.get(0) else @older_latest }
 
-  @latest += 1
-  @rows.insert(@latest, recorded)
+pub fn Ledger.append(edit self, take recorded: Recorded) {
+  claim @latest() == (old self).latest() + 1 and @saved(@latest()) == old recorded
+  claim (old self).saved(@latest()) is none and @rows.differs_only_at(old @rows, @latest())
+
+  number = @read_latest() + 1
+  @counter.put(0, number)
+  @rows.insert(number, recorded)
 }
 
 pub fn Ledger.has_full_page(self) -> Bool { @rows.size() >= page_size }
@@ -75,13 +81,13 @@ pub fn Ledger.page_after(self, after: Int) -> List<Numbered> {
 
 // Discards the oldest reports up to that number, a page at most. Returns whether more are left.
 pub fn Ledger.dismiss_page(edit self, through: Int) -> Bool {
-  claim fails == (through > @latest) and @latest == old @latest
+  claim fails == (through > @latest()) and @latest() == (old self).latest()
   claim every number: Int {
     @saved(number) == (old self).saved(number)
       or (succeeds and number <= through and @saved(number) is none)
   }
 
-  if through > @latest { fail Refusal.unknown_report }
+  if through > @read_latest() { fail Refusal.unknown_report }
   for number in @rows.all().through(through).limit(page_size).keys() { @rows.remove(number) }
   not @rows.all().through(through).limit(1).keys().is_empty()
 }

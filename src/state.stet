@@ -27,6 +27,7 @@ DriverIndexes is store.Indexes<Text, Driver> {
   }
 }
 
+// Whatever changes belongs in a table. A save that edits any other field wakes every van's watch.
 pub type State {
   drivers: store.Table<Text, Driver, store.InMemory, DriverIndexes> = store.Table(),
   pub readonly reports: Ledger = Ledger.new(),
@@ -58,15 +59,15 @@ pub State is saved_state.Stored {
     }
 
     // Reports take the numbers in turn, and none is skipped.
-    proved require after.reports.latest == before.reports.latest
-      or (after.reports.latest == before.reports.latest + 1
-        and after.reports.saved(after.reports.latest) is not none)
+    proved require after.reports.latest() == before.reports.latest()
+      or (after.reports.latest() == before.reports.latest() + 1
+        and after.reports.saved(after.reports.latest()) is not none)
 
     // A report is never altered, and its number never goes to another.
     proved require every number: Int {
       after.reports.saved(number) is none
         or after.reports.saved(number) == before.reports.saved(number)
-        or before.reports.latest < number <= after.reports.latest
+        or before.reports.latest() < number <= after.reports.latest()
     }
   }
 }
@@ -169,7 +170,7 @@ pub fn change_route<T: Copy + Owned, E: Copy + Owned>(
 
 // Whether the latest report says what the driver did, and agrees with its stop on their route.
 spec fn State.ends_with_report(self, driver: Name, report: Report) -> Bool {
-  @reports.saved(@reports.latest) is some(latest)
+  @reports.saved(@reports.latest()) is some(latest)
     and latest.driver == driver
     and latest.stop == report.stop
     and latest.outcome == report.outcome
@@ -196,14 +197,14 @@ pub fn record_report(driver: Name, report: Report) -> Verdict {
 
     // A recorded report finishes its stop and is saved once. No other changes anything.
     claim if succeeds and result == :recorded {
-      state.reports.latest == old state.reports.latest + 1
+      state.reports.latest() == (old state).reports.latest() + 1
         and state.ends_with_report(driver, report)
     } else {
       identical(state, old state)
     }
 
     claim every number: Int {
-      if number <= old state.reports.latest {
+      if number <= (old state).reports.latest() {
         state.reports.saved(number) == (old state).reports.saved(number)
       }
     }
