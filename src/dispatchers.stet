@@ -58,7 +58,7 @@ pub fn serve(edit connection: listener.Connection, silent_after: Duration) {
     if reported is not none {
       drivers = database.state().silent_drivers(Clock.now(), silent_after)
       if reported != drivers {
-        wire.send(edit connection, Reply.silent(SilentDrivers { drivers }))
+        _ = wire.send(edit connection, Reply.silent(SilentDrivers { drivers }))
       }
 
       reported = drivers
@@ -69,11 +69,12 @@ pub fn serve(edit connection: listener.Connection, silent_after: Duration) {
 
     // Later requests may depend on the one that couldn't be read, so they mustn't be carried out.
     request = wire.parse<Request>(line) catch problem {
-      return wire.send(edit connection, Reply.error(problem))
+      _ = wire.send(edit connection, Reply.error(problem))
+      return
     }
 
     if request is :watch and reported is none { reported = [] }
-    wire.send(edit connection, respond(request))
+    _ = wire.send(edit connection, respond(request))
   }
 }
 

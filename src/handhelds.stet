@@ -33,7 +33,7 @@ pub fn serve(edit connection: listener.Connection) {
       }
     }
 
-    wire.send(edit connection, Notice.error(problem))
+    _ = wire.send(edit connection, Notice.error(problem))
   }
 }
 
@@ -68,11 +68,16 @@ fn exchange(edit connection: listener.Connection, driver: Name) {
 }
 
 fn send_update(edit connection: listener.Connection, edit pacer: Pacer, driver: Name) {
+  // The wait for a retry goes by the line that was just sent.
+  claim before Pacer.note_sent(_, _, noted_size, _) {
+    last wire.send<Notice> returned sent_size and sent_size == noted_size
+  }
+
   // The save comes first. Otherwise a crash could make a stop that went out look unsent.
   update = change_route(driver, route => route.issue_update())
-  wire.send(edit connection, Notice.update(update))
+  line_size = wire.send(edit connection, Notice.update(update))
   connection.flush()
-  pacer.note_sent(update.update, Clock.monotonic())
+  pacer.note_sent(update.update, line_size, Clock.monotonic())
 }
 
 fn record_answer(
@@ -102,7 +107,7 @@ fn record_answer(
         result: verdict,
       }
 
-      wire.send(edit connection, Notice.noted(noted))
+      _ = wire.send(edit connection, Notice.noted(noted))
       connection.flush()
     }
   }

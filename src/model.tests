@@ -23,6 +23,7 @@ type Step =
   | round_trip
   | send_when_due
   | wait(seconds: u8)
+  | resize(hundreds: u8)  // From now on, an update's line has that many bytes.
   | reconnect
   | finish(Id, Outcome)  // The driver reports a stop that the handheld has seen.
   | stray_report(Id, Outcome, update: u8)
@@ -38,7 +39,13 @@ data History {
 }
 
 // The last update on the current connection.
-data Attempt { update: Int, at: Duration, retries: Int, is_acknowledged: Bool = false }
+data Attempt {
+  update: Int,
+  at: Duration,
+  retries: Int,
+  line_size: Size,
+  is_acknowledged: Bool = false,
+}
 
 type World {
   // The code under test.
@@ -49,6 +56,7 @@ type World {
 
   // The model.
   elapsed: Duration = 0s,
+  line_size: Size = 100,
   issued: Int = 0,
   answered: Int = 0,
   issued_plan: List<Stop> = [],
@@ -84,7 +92,9 @@ fn World.time_until_due(self) -> Duration? {
   attempt = @attempt else return if @issued > 0 or @has_news() { 0s } else { none }
   if attempt.is_acknowledged and @has_news() { return 0s }
   if attempt.is_acknowledged and not @is_owed() { return none }
-  max(attempt.at + retry_delays[min(attempt.retries, 4)] - @elapsed, 0s)
+  var wait = retry_delays[min(attempt.retries, 4)]
+  while wait < 1m and (wait.seconds() + 1) * 250 <= attempt.line_size { wait += 1s }
+  max(attempt.at + wait - @elapsed, 0s)
 }
 
 // Follows each change to the route, as a save does.
@@ -157,7 +167,7 @@ fn World.clear(edit self) {
 
 fn World.send(edit self) {
   update = @route.issue_update()
-  @pacer.note_sent(update.update, @clock())
+  @pacer.note_sent(update.update, @line_size, @clock())
 
   // However many changes there were, they make one new update.
   is_new = @has_news()
@@ -181,7 +191,7 @@ fn World.send(edit self) {
     0
   }
 
-  @attempt = Attempt { update: @issued, at: @elapsed, retries }
+  @attempt = Attempt { update: @issued, at: @elapsed, retries, line_size: @line_size }
   @save()
 }
 
@@ -285,6 +295,7 @@ fn World.run(edit self, step: Step) {
     }
     :send_when_due => @send_when_due()
     :wait(seconds) => @elapsed += 1s * Int(seconds)
+    :resize(hundreds) => @line_size = 100 * Int(hundreds)
     :reconnect => @reconnect()
     :finish(id, outcome) => @finish(Name(id.name), outcome)
     :stray_report(id, outcome, pick) =>

@@ -37,9 +37,15 @@ pub fn Pacer.time_until_due(self, route: Route, now: MonotonicTime) -> Duration?
   if lacks_answer { max(@retry_at - now, 0s) } else { none }
 }
 
-pub fn Pacer.note_sent(edit self, update: Int, now: MonotonicTime) {
+pub fn Pacer.note_sent(edit self, update: Int, line_size: Size, now: MonotonicTime) {
   claim @awaits_ack and @last_sent == update
   claim now + 5s <= @retry_at <= now + 1m
+
+  // No copy queues behind the line, on any link of 300 bytes a second or more that carries it
+  // within a minute.
+  claim every speed: Int {
+    if speed >= 300 and line_size <= speed * 60 { line_size <= speed * (@retry_at - now).seconds() }
+  }
 
   // An ack alone doesn't restart the backoff, or a missing receipt would be asked for at full rate.
   is_retry = @awaits_ack or update == @last_sent

@@ -42,8 +42,11 @@ pub fn read_line_within(
   none
 }
 
-pub fn send<T: Json>(edit connection: listener.Connection, message: T) {
-  connection.send("{json.encode(message)}\n")
+// Returns the size of the line, with its LF.
+pub fn send<T: Json>(edit connection: listener.Connection, message: T) -> Size {
+  line = "{json.encode(message)}\n"
+  connection.send(line)
+  line.size
 }
 
 // A client needs no reason for the end of its connection, since it always just connects again.
