@@ -43,7 +43,13 @@ A handheld connects, sends `{"type":"hello","driver":"ann"}`, and gets updates:
 
 Each has all the unfinished stops in driving order, and every cancellation that has no receipt yet. The handheld applies each update as it comes, even a repeat. Then it sends `{"type":"ack","update":7}`, and `{"type":"receipt","stop":"s1","cancellation":6}` for each cancellation, even of a stop that it never had. An ack isn't a receipt.
 
-While an answer is missing, the update is sent again after 5 s, 10 s, 20 s, 40 s and then every minute, with any newer changes merged in. When a link drops, or after an `error`, the handheld connects again and reads only the new connection, on which the latest update is sent at once. The relay sends nothing while nothing is owed, so a handheld should use TCP keepalive to notice a dead link.
+While an answer is missing, the update is sent again after 5 s, 10 s, 20 s, 40 s and then every minute, with any newer changes merged in. A large update gets longer: each wait is at least one second for each full 250 bytes of the update's line that was last sent, counting its LF, but never over a minute. So a line of 5,090 bytes waits 20 s, 20 s, 20 s, 40 s and then a minute. A handheld that has acked is sent any news at once.
+
+Copies still queue on a link that takes longer than that wait to carry the line and bring back the ack, and a change then waits behind them. That happens in two cases:
+- **The link carries less than about 250 bytes a second,** and the line takes it over 5 s. The wait is in whole seconds, so a short line can need up to 300.
+- **The line takes over a minute.** That's over 15,000 bytes at 250 bytes a second, or 24,000 at 400, which is about 190 stops with addresses of 100 bytes.
+
+When a link drops, or after an `error`, the handheld connects again and reads only the new connection, on which the latest update is sent at once. The relay sends nothing while nothing is owed, so a handheld should use TCP keepalive to notice a dead link.
 
 A handheld reports a stop as `delivered` or `failed`, with the latest update in which it saw the stop, and maybe a `note` of 1 to 200 bytes. It repeats the report unchanged until it's noted, and sends its reports before its receipts.
 
@@ -87,7 +93,7 @@ Of every change to the saved routes and reports, whatever code makes it (src/sta
 - A `dismiss` changes no route, and discards nothing if its number hasn't been given yet.
 
 Of the rules for timing (src/pacing.stet and src/silence.stet). It's only tested that the relay follows them, and gives them the right times:
-- Whenever a route isn't settled, an update falls due: at once on a new connection, and otherwise within a minute of the last one. While an update has no ack, the next on that connection is due no sooner than 5 seconds after it.
+- Whenever a route isn't settled, an update falls due: at once on a new connection, and otherwise within a minute of the last one. While an update has no ack, the next on that connection is due no sooner than 5 seconds after it. Nor is it due before a link of 300 bytes a second or more could have carried that update's line, unless that takes over a minute.
 - The wait for a driver doesn't start again until their oldest unanswered update has both its ack and its receipts.
 
 Of the connections (src/dispatchers.stet, src/handhelds.stet and src/main.stet):
@@ -99,6 +105,7 @@ Of the connections (src/dispatchers.stet, src/handhelds.stet and src/main.stet):
 ## What's only tested
 - The exact retry times, when the wait for a driver does start again, and that a handheld ends up with the planned route, against a plain model over a link that loses and repeats messages and reconnects (src/model.tests).
 - By running the whole program on a simulated network (src/main.tests): reading and writing the messages, what `show` reports, which refusal a request gets, sending an update when it falls due, telling watchers after `--silent-after`, even if the clock is set back, and that a stuck van holds up nobody.
+- That a slow link gets a cancellation straight after its route, and the waits between copies of a large update (src/slow_links.tests).
 - That `reports` lists each saved report once, in order and with its time, and that a `dismiss` leaves none of those that it names (src/reporting.tests).
 - That a `clear` replies with its count, that its stops go once the handheld answers, and that dispatchers who clear at once count each stop once (src/clearing.tests).
 - That idle vans add no work to any kind of message (src/idling.tests), and that 1,000 of them don't slow reports on the built relay (slow/idle.stet).

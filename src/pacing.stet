@@ -5,6 +5,7 @@ import ./routes { Route }
 
 const first_timeout = 5s
 const longest_timeout = 1m
+const slow_link_speed = 250  // in bytes a second, since the relay can't know a link's own
 
 // A new connection starts from nothing, since the handheld may have been replaced.
 pub type Pacer {
@@ -44,13 +45,16 @@ pub fn Pacer.note_sent(edit self, update: Int, line_size: Size, now: MonotonicTi
   // No copy queues behind the line, on any link of 300 bytes a second or more that carries it
   // within a minute.
   claim every speed: Int {
-    if speed >= 300 and line_size <= speed * 60 { line_size <= speed * (@retry_at - now).seconds() }
+    if speed >= 300 and line_size <= speed * 60 {
+      now + Duration.from_seconds(line_size.ceil_div(speed)) <= @retry_at
+    }
   }
 
   // An ack alone doesn't restart the backoff, or a missing receipt would be asked for at full rate.
   is_retry = @awaits_ack or update == @last_sent
   @tries = if is_retry { @tries + 1 } else { 1 }
-  @retry_at = now + backoff.delay_after(@tries, first_timeout, longest_timeout)
+  time_to_arrive = min(Duration.from_seconds(line_size / slow_link_speed), longest_timeout)
+  @retry_at = now + max(backoff.delay_after(@tries, first_timeout, longest_timeout), time_to_arrive)
   @last_sent = update
   @awaits_ack = true
 }
