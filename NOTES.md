@@ -19,6 +19,7 @@
 13. Clearing never discards, alters or adds a report.
 14. A day's work that fits on a fresh relay, with a fifth of its room to spare, fits again once the day before has been cleared away. A relay that's full can still deliver all that it accepted.
 15. A van that's idle adds nothing noticeable to the time of anyone else's messages.
+16. Unless it says that it's uncertain, `show` never lacks an answered change that a restart then makes.
 
 ## Other rules
 - A route holds 1,000 stops, counting those that are finished or being canceled. A driver's or a stop's name has 1 to 64 bytes, and an address 1 to 500. Names are compared exactly, and a stop's name only has to be unique on its route.
@@ -41,6 +42,7 @@
 - A driver is silent once something has been owed for `--silent-after` with no answer to the oldest thing owed, whether or not the van is connected. Time while the relay is down counts. A driver who is owed nothing is never silent.
 - Waits are measured by the machine's clock. If that's set back, a driver whose wait now seems to begin over a minute in the future counts as silent too. So a driver who doesn't answer is never off the list for longer than `--silent-after` and a minute at a stretch, once the clock is left alone.
 - If the relay can't save an exchange with a handheld, it sends the error `try_later` and closes the connection. What's owed is kept, and goes out once it can be saved.
+- `show` is uncertain for every driver at once. A handheld's `try_later` makes it so too, if that exchange may have been saved. It stays so until another change is written or the relay restarts, even if the disk has recovered.
 - New stops get `not_saved` once the stops and reports take a quarter of the memory limit (`STET_MEMORY`, or else the machine's), to leave room for sending the stops that were accepted. That goes by an estimate of their size, so room comes back as soon as a stop leaves the record or a report is dismissed, and a restart adds none. 32 MiB holds about 44,000 stops with addresses of 40 bytes, or over 100,000 in routes of 10 to 16 such stops.
 - Reports take memory until they're dismissed, and count toward that quarter. Once all the data, with the empty routes, takes 40% of the limit, new stops are refused. So is a new report, with `try_later`, if 500 are waiting. That leaves room for sending routes and listing reports.
 - A `dismiss` of over 500 reports discards them 500 at a time, oldest first. If it's cut short, it gets `maybe_saved` or no reply, and can be sent again.

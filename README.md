@@ -29,12 +29,17 @@ Each message is one line of JSON over TCP, and its `type` says what it is. A mes
 | `move` | `driver`, `stop`, and maybe `before` | Moves a stop in the same way |
 | `cancel` | `driver`, `stop` | Cancels a stop. One that never went out just vanishes |
 | `clear` | `driver` | Cancels every stop that shows as `delivered`, in one change, and replies `{"type":"cleared","count":140}` once that's saved. Each shows as `canceling` until its receipt, which frees its name and its room on the route |
-| `show` | `driver` | Replies with the `route`: its `stops`, whether it's `settled`, and if not, `waiting_since` when. Each stop's `status` is `queued`, `sent`, `acknowledged`, `delivered`, `failed` or `canceling` |
+| `show` | `driver` | Replies with the `route`: its `stops`, whether it's `settled`, and if not, `waiting_since` when. Each stop's `status` is `queued`, `sent`, `acknowledged`, `delivered`, `failed` or `canceling`. After a disk failure it may have `"uncertain":true` (see below) |
 | `watch` | | From now on, sends `{"type":"silent","drivers":["ann"]}` whenever the list of silent drivers changes. It starts out empty |
 | `reports` | maybe `after` (0 by default) | Replies with the first 500 `reports` numbered above that, in order. Each has `report` (its number), `driver`, `stop`, `address`, `outcome`, any `note`, `at` (when it was recorded) and `while_canceling` |
 | `dismiss` | `through` | Discards the reports numbered up to that. They outlast their stops, and take memory until they're dismissed |
 
-The other requests get `{"type":"ok"}`, or an `error` with a `message` and a `code`: `duplicate_stop`, `still_canceling`, `already_delivered`, `unknown_stop`, `unknown_place`, `route_full`, `unknown_report` (for a number that hasn't been given yet), `not_saved` or `maybe_saved`. A `clear` can get the last two as well. After `maybe_saved`, `show` tells what happened. With no reply, the change may still be on its way, so it can yet be made after a `show` that lacks it.
+The other requests get `{"type":"ok"}`, or an `error` with a `message` and a `code`: `duplicate_stop`, `still_canceling`, `already_delivered`, `unknown_stop`, `unknown_place`, `route_full`, `unknown_report` (for a number that hasn't been given yet), `not_saved` or `maybe_saved`. A `clear` can get the last two as well. With no reply, the change may still be on its way, so it can yet be made after a `show` that lacks it.
+
+`maybe_saved` means that the disk failed partway through a save:
+- **After a change to a route,** ask for `show`. If it has no `uncertain` field, it tells what happened.
+- **While `show` has `"uncertain":true`,** a restart could still make a change that it lacks, so don't count on that change either way. Have the disk seen to, and call the driver if it's urgent. If you still want the change, send it again for as long as it gets `not_saved` or `maybe_saved`. The field goes once any change has been written to disk, or the relay restarts. Then ask for `show` again, and put right whatever isn't as you want it. A request that changes nothing, such as a `clear` with a count of 0, doesn't settle the matter.
+- **After a `dismiss`,** some or all of those reports may be gone, and those that are still listed may go at a restart. Send the same `dismiss` until it gets `ok`. That's safe, since no number is reused.
 
 ### Handhelds
 A handheld connects, sends `{"type":"hello","driver":"ann"}`, and gets updates:
@@ -113,6 +118,7 @@ Of the connections (src/dispatchers.stet, src/handhelds.stet and src/main.stet):
 - Which of a driver's connections is served, in every order of their hellos (src/links.tests).
 - The limits on sizes, stalled lines and blocked writes (src/limits.tests).
 - That what's owed, reported or cleared outlasts a shutdown, a crash, a power failure or a bad disk, and what can still be done on a full one (src/recovery.tests).
+- That `show` is uncertain whenever a restart could make an answered change that it lacks, for each kind of change and wherever the disk fails, and when that ends (src/uncertain.tests).
 - The built program, with 200 vans, the largest route, a restart and full memory (test/fleet.stet), and, for four shapes of route, that the stops that it accepts before its memory is full can all be delivered (test/memory.stet).
 - That a relay which has been filled and emptied takes its stops again (test/room.stet), for five shapes of route and three ways of emptying them (slow/room.stet), and for four days of 250 vans (slow/days.stet).
 - That routes still go out, and reports can be listed and dismissed, once reports have taken all the memory that they may (test/backlog.stet).

@@ -4,6 +4,7 @@ import error
 import json { Json }
 import tasks
 import server/listener
+import ./doubts { Doubts }
 import ./reports { Ledger, Numbered }
 import ./routes { Address, Name, Refusal, Route, Status, Stop }
 import ./state { Driver, change_route, database, dismiss_reports }
@@ -46,7 +47,13 @@ pub data Cleared { count: Int }
 pub data SilentDrivers { drivers: List<Text> }
 pub data ReportPage { reports: List<Numbered> }
 
-pub data ShownRoute { driver: Name, settled: Bool, waiting_since: Moment?, stops: List<ShownStop> }
+pub data ShownRoute {
+  driver: Name,
+  settled: Bool,
+  waiting_since: Moment?,
+  uncertain: Bool?,
+  stops: List<ShownStop>,
+}
 
 pub data ShownStop { id: Name, address: Address, status: Status }
 
@@ -167,5 +174,6 @@ fn show_route(driver: Name) -> ShownRoute {
     ShownStop { id: entry.stop.id, address: entry.stop.address, status: route.status_of(entry) }
   })
 
-  ShownRoute { driver, settled: route.is_settled(), waiting_since, stops }
+  uncertain: Bool? = if Doubts.any_remain() { true } else { none }
+  ShownRoute { driver, settled: route.is_settled(), waiting_since, uncertain, stops }
 }

@@ -8,6 +8,7 @@ import tasks
 import server/listener
 import server/saved_state
 import ./dispatchers
+import ./doubts { Doubts }
 import ./handhelds
 import ./links { Links }
 import ./reports { Ledger }
@@ -51,6 +52,9 @@ claim never uses saved_state.Database.change except [
   state.record_report,
   state.dismiss_page,
 ]
+
+// No change can fail without `show` being told that it may have been saved.
+claim never uses saved_state.Database.change except [state.save]
 
 // Only a dispatcher's request can change what's planned.
 claim never uses Route.add except [dispatchers.carry_out]
@@ -106,7 +110,7 @@ fn main() {
   system.private_file_modes()  // The routes hold customers' addresses.
   options = cli.read<Options>("relay")
   data: Path = options.data?.path() else "data"
-  with saved_state.Store = database.open_in(data), Links = links.new() {
+  with saved_state.Store = database.open_in(data), Links = links.new(), Doubts = doubts.new() {
     database.upkeep().run(() => {
       _ = tasks.all(
         () => listen(

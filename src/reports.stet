@@ -66,6 +66,8 @@ pub fn Ledger.append(edit self, take recorded: Recorded) {
   @rows.insert(number, recorded)
 }
 
+pub fn Ledger.count(self) -> Size { @rows.size() }
+
 pub fn Ledger.has_full_page(self) -> Bool { @rows.size() >= page_size }
 
 // The memory that the reports take, in bytes.

@@ -4,6 +4,7 @@ import error
 import server/rules
 import server/saved_state
 import server/store
+import ./doubts { Doubts }
 import ./reports { Ledger, Recorded }
 import ./room { Load }
 import ./routes { Name, Refusal, Report, Route, Verdict }
@@ -122,6 +123,21 @@ fn State.set_route(edit self, driver: Name, take route: Route, now: Moment) {
   @drivers.put(driver, Driver { route, waiting_since })
 }
 
+// Makes one change to the store, and keeps track of whether a restart could differ from what's
+// shown. `change` returns its outcome, and whether it edited anything.
+inline fn save<T: Copy + Owned, E: Copy + Owned>(change: saved_state.Edit<State, (T, Bool), E>) -> T
+    fails E | error.Error {
+  // A doubt that's raised from now on may be about a change that comes after this one.
+  earlier = Doubts.count()
+  (outcome, has_written) = database.change(rules.no_caller(), change) catch error.Error(failure) {
+    if not failure.had_no_effect() { Doubts.raise() }
+    fail failure
+  }
+
+  if has_written { Doubts.settle(earlier) }
+  outcome
+}
+
 // This is a function of its own so that a claim can name what `apply` did.
 fn edited<T: Copy + Owned, E: Copy + Owned>(
   take route: Route,
@@ -140,7 +156,7 @@ pub fn change_route<T: Copy + Owned, E: Copy + Owned>(
   claim saved_state.Database.change.calls.size <= 1
 
   memory_limit = room.memory_limit()
-  database.change(rules.no_caller(), (state, tx) => {
+  save((state, tx) => {
     claim state.drivers.differs_only_at(old state.drivers, driver)
     claim State.set_route called or identical(state, old state)
     claim identical(state.reports, old state.reports)
@@ -153,7 +169,8 @@ pub fn change_route<T: Copy + Owned, E: Copy + Owned>(
 
     before = state.route(driver)
     (route, outcome) = edited(before, apply)
-    if route != before {
+    has_changed = route != before
+    if has_changed {
       // When room is short, new stops are refused first, and the store's reserve goes to the rest.
       if route.entries.size <= before.entries.size {
         tx.allow_when_full()
@@ -164,7 +181,7 @@ pub fn change_route<T: Copy + Owned, E: Copy + Owned>(
       state.set_route(driver, route, tx.now)
     }
 
-    outcome
+    (outcome, has_changed)
   })
 }
 
@@ -189,14 +206,14 @@ pub fn record_report(driver: Name, report: Report) -> Verdict {
   claim if succeeds { saved_state.Database.change returned _ }
 
   memory_limit = room.memory_limit()
-  database.change(rules.no_caller(), (state, tx) => {
+  save((state, tx) => {
     claim state.drivers.differs_only_at(old state.drivers, driver)
     claim if succeeds {
-      last Route.accept_report(_, report) returned given and given == result
+      last Route.accept_report(_, report) returned given and given == result.0
     }
 
     // A recorded report finishes its stop and is saved once. No other changes anything.
-    claim if succeeds and result == :recorded {
+    claim if succeeds and result.0 == :recorded {
       state.reports.latest() == (old state).reports.latest() + 1
         and state.ends_with_report(driver, report)
     } else {
@@ -223,18 +240,20 @@ pub fn record_report(driver: Name, report: Report) -> Verdict {
       state.set_route(driver, route, tx.now)
     }
 
-    verdict
+    (verdict, verdict is :recorded)
   })
 }
 
 fn dismiss_page(through: Int) -> Bool {
   claim if succeeds { saved_state.Database.change returned _ }
 
-  database.change(rules.no_caller(), (state, tx) => {
+  save((state, tx) => {
     claim identical(state.drivers, old state.drivers)
 
     tx.allow_when_full()
-    state.reports.dismiss_page(through)
+    listed = state.reports.count()
+    has_more = state.reports.dismiss_page(through)
+    (has_more, state.reports.count() < listed)
   })
 }
 
