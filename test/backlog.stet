@@ -1,77 +1,7 @@
 // Fills the built relay's memory with stops, and then with reports that nobody dismisses. The stops
 // still have to go out, and the reports have to be listed and dismissed.
-import exec
-import io
-import json
-import net
-import tasks
-import ./support/clients { Client, about, free_ports, settle, start_relay, stop_relay, take_update }
-import ./support/filling { Accepted, Shape, fill_memory, memory_limit }
-
-// Has the route's stops fail again and again, and returns how many reports there was room for.
-fn pile_up_reports(dispatchers: net.Port, handhelds: net.Port, route: Accepted) -> Int {
-  var desk = Client.new(dispatchers), recorded = 0
-  while recorded < memory_limit / 500 {
-    (link, update) = take_update(handhelds, route.driver)
-    var van = link
-    for n in 0..route.stops {
-      report =
-        json.object().put("type", "report").put("stop", n.zero_pad(64)).put("outcome", "failed")
-      van.send(
-        report.put("update", update.at("update").int()).put("note", "x".repeat(200)).finish()
-      )
-      var reply = van.receive()
-      while reply.at("type").text() == "update" { reply = van.receive() }
-      if reply.at("code").opt_text() == "try_later" { return recorded }
-      if reply.at("result").text() != "recorded" { panic("a report wasn't recorded") }
-      recorded += 1
-      add_largest_stop(edit desk, route.driver, n)
-    }
-  }
-
-  panic("the reports never ended")
-}
-
-fn add_largest_stop(edit desk: Client, driver: Str, n: Int) {
-  desk.request(
-    about("add", driver).put("stop", n.zero_pad(64)).put("address", "x".repeat(500)).finish()
-  )
-}
-
-fn count_reports(edit desk: Client) -> Int {
-  var count = 0
-  loop {
-    desk.send(json.object().put("type", "reports").put("after", count).finish())
-    on_page = desk.receive().at("reports").items().count()
-    if on_page == 0 { return count }
-    count += on_page
-  }
-}
-
-fn fill_with_reports_then_deliver(shape: Shape) {
-  (dispatchers, handhelds) = free_ports()
-  relay = start_relay(dispatchers, handhelds, [exec.EnvVar { name: "STET_MEMORY", value: "32M" }])
-  var desk = Client.new(dispatchers)
-  unlucky = Accepted { driver: "u".repeat(64), stops: 10 }
-  for n in 0..unlucky.stops { add_largest_stop(edit desk, unlucky.driver, n) }
-  routes = tasks.map_index(4, n => fill_memory(dispatchers, "desk-{n}", shape)).join([])
-
-  recorded = pile_up_reports(dispatchers, handhelds, unlucky)
-  if recorded < 2000 { panic("reports were refused far too soon") }
-  _ = tasks.map(
-    routes,
-    max_tasks: 8,
-    route => settle(dispatchers, handhelds, route.driver, route.stops, 0),
-  )
-
-  if count_reports(edit desk) != recorded { panic("the reports weren't all listed") }
-  desk.request(json.object().put("type", "dismiss").put("through", recorded).finish())
-  if count_reports(edit desk) != 0 { panic("the reports weren't all dismissed") }
-  if pile_up_reports(dispatchers, handhelds, unlucky) < 500 { panic("dismissing made no room") }
-
-  stop_relay(relay)
-  io.remove_tree("data")
-}
+import ./support/filling { Shape }
+import ./support/piling { fill_with_reports_then_deliver }
 
 fn main() {
   fill_with_reports_then_deliver(Shape { stops: 100, address_size: 500 })
