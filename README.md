@@ -121,7 +121,7 @@ Of the connections (src/dispatchers.stet, src/handhelds.stet and src/main.stet):
 - That `show` is uncertain whenever a restart could make an answered change that it lacks, for each kind of change and wherever the disk fails, and when that ends (src/uncertain.tests).
 - The built program, with 200 vans, the largest route, a restart and full memory (test/fleet.stet), and, for four shapes of route, that the stops that it accepts before its memory is full can all be delivered (test/memory.stet).
 - That a relay which has been filled and emptied takes its stops again (test/room.stet), for five shapes of route and three ways of emptying them (slow/room.stet), and for four days of 250 vans (slow/days.stet).
-- That routes still go out, and reports can be listed and dismissed, once reports have taken all the memory that they may (test/backlog.stet).
+- That routes still go out, and reports can be listed and dismissed, once reports have taken all the memory that they may (test/backlog.stet), even after a day's work (slow/backlog.stet).
 - That a full route can be cleared, and so can the largest one while new stops are refused for lack of memory (test/clearing.stet).
 
 `stet test --scripts` leaves out the scripts in slow/, which take minutes. Run one from an empty folder, as in `PROGRAM=$PROJECT/tmp/main PORT=7001 stet run $PROJECT/slow/days.stet`.

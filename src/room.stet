@@ -12,6 +12,7 @@ const row_overhead = 40
 const packed_stop_overhead = 15
 const unpacked_stop_overhead = 112
 const empty_route_size = 100
+const large_route_size = 256 << 10
 
 // It depends on the stops alone, so nothing that a driver does with them adds to it.
 pub fn route_size(driver: Str, route: Route) -> Size {
@@ -23,7 +24,10 @@ pub fn route_size(driver: Str, route: Route) -> Size {
   // A route that has been sent lists its stops' names again.
   stays_packed = packed + names <= max_packed_row
   rest = if stays_packed { packed } else { row_overhead + texts + count * unpacked_stop_overhead }
-  3 * driver.size + rest  // The driver's name is in the table and its two indexes.
+
+  // The driver's name is in the table and its two indexes. A large route needs room for the copies
+  // that are made as it's sent.
+  3 * driver.size + rest + max(rest - large_route_size, 0) / 2
 }
 
 pub fn report_size(report: Recorded) -> Size {
@@ -34,21 +38,34 @@ pub fn report_size(report: Recorded) -> Size {
 // What the relay holds. A driver whose route is empty keeps a row, for its update numbers.
 pub data Load { stops_and_reports: Int, empty_routes: Int }
 
-pub fn memory_limit() -> Int? { runtime.read(:memory_limit) }
+// The process's own figures. `used` counts part-used pages, and some of each van's connection.
+pub data Memory { limit: Int, used: Int }
 
-fn fits(bytes: Int, percent: Int, limit: Int?) -> Bool {
-  own_needs + bytes < (limit else return true) / 100 * percent
+// It's none if there's no limit.
+pub fn read_memory() -> Memory? {
+  Memory { limit: try runtime.read(:memory_limit), used: try runtime.read(:memory_long_lived) }
 }
 
-// The store refuses to grow at 75% of the memory limit, so new stops end at a third of that. A row
-// grows when it's sent, and rewriting many rows leaves about as much again in part-used pages.
-// Empty routes don't count toward that third, or yesterday's drivers would crowd out today's.
-pub fn Load.has_room_for_stops(self, limit: Int?) -> Bool {
-  fits(@stops_and_reports, 25, limit) and @has_room_for_reports(limit)
+// The store refuses to grow at 75% of the memory limit, and the data's share is a third of that. A
+// row grows when it's sent, and rewriting many rows leaves about as much again in part-used pages.
+const share_percent = 25
+
+fn Memory.fits(self, bytes: Int, percent: Int) -> Bool {
+  own_needs + bytes < @limit / 100 * percent
 }
 
-// Reports go on after new stops have ended, since a handheld's receipts wait behind them. But they
-// too have to leave room for sending routes, and for listing the reports.
-pub fn Load.has_room_for_reports(self, limit: Int?) -> Bool {
-  fits(@stops_and_reports + @empty_routes * empty_route_size, 40, limit)
+// Empty routes don't count toward the stops' share, or yesterday's drivers would crowd out today's.
+pub fn Load.has_room_for_stops(self, memory: Memory?) -> Bool {
+  known = memory else return true
+  known.fits(@stops_and_reports, share_percent) and @has_room_for_reports(known)
+}
+
+// Data that's within its share always has room. Reports go on beyond it, since a handheld's
+// receipts wait behind them, but have to leave memory for sending routes and listing reports. That
+// takes both figures: the estimate misses part-used pages, and `used` misses the growth of unsent
+// routes.
+pub fn Load.has_room_for_reports(self, memory: Memory?) -> Bool {
+  known = memory else return true
+  known.fits(@stops_and_reports + @empty_routes * empty_route_size, share_percent)
+    or (known.fits(@stops_and_reports, 35) and known.used < known.limit / 100 * 40)
 }

@@ -155,7 +155,7 @@ pub fn change_route<T: Copy + Owned, E: Copy + Owned>(
   claim if succeeds { saved_state.Database.change returned _ }
   claim saved_state.Database.change.calls.size <= 1
 
-  memory_limit = room.memory_limit()
+  memory = room.read_memory()
   save((state, tx) => {
     claim state.drivers.differs_only_at(old state.drivers, driver)
     claim State.set_route called or identical(state, old state)
@@ -174,7 +174,7 @@ pub fn change_route<T: Copy + Owned, E: Copy + Owned>(
       // When room is short, new stops are refused first, and the store's reserve goes to the rest.
       if route.entries.size <= before.entries.size {
         tx.allow_when_full()
-      } else if not state.load().has_room_for_stops(memory_limit) {
+      } else if not state.load().has_room_for_stops(memory) {
         fail error.new(507, "the memory that's left is kept for sending what's owed")
       }
 
@@ -205,7 +205,7 @@ spec fn State.ends_with_report(self, driver: Name, report: Report) -> Bool {
 pub fn record_report(driver: Name, report: Report) -> Verdict {
   claim if succeeds { saved_state.Database.change returned _ }
 
-  memory_limit = room.memory_limit()
+  memory = room.read_memory()
   save((state, tx) => {
     claim state.drivers.differs_only_at(old state.drivers, driver)
     claim if succeeds {
@@ -230,7 +230,7 @@ pub fn record_report(driver: Name, report: Report) -> Verdict {
     verdict = route.accept_report(report)
     if verdict is :recorded {
       // One page is always allowed, so dismissing helps whatever else has taken the room.
-      if state.reports.has_full_page() and not state.load().has_room_for_reports(memory_limit) {
+      if state.reports.has_full_page() and not state.load().has_room_for_reports(memory) {
         fail error.new(507, "there's no memory for more reports until some are dismissed")
       }
 

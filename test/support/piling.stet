@@ -73,7 +73,10 @@ pub fn fill_with_reports_then_deliver(shape: Shape, earlier_vans: Int = 0) {
   routes = tasks.map_index(4, n => fill_memory(dispatchers, "desk-{n}", shape)).join([])
 
   recorded = pile_up_reports(dispatchers, handhelds, unlucky)
-  if recorded < if earlier_vans == 0 { 2000 } else { 500 } { panic("reports were refused far too soon") }
+  if recorded < if earlier_vans == 0 { 2000 } else { 500 } {
+    panic("reports were refused far too soon")
+  }
+
   _ = tasks.map(
     routes,
     max_tasks: 8,
