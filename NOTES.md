@@ -43,7 +43,7 @@
 - Waits are measured by the machine's clock. If that's set back, a driver whose wait now seems to begin over a minute in the future counts as silent too. So a driver who doesn't answer is never off the list for longer than `--silent-after` and a minute at a stretch, once the clock is left alone.
 - If the relay can't save an exchange with a handheld, it sends the error `try_later` and closes the connection. What's owed is kept, and goes out once it can be saved.
 - `show` is uncertain for every driver at once. A handheld's `try_later` makes it so too, if that exchange may have been saved. It stays so until another change is written or the relay restarts, even if the disk has recovered.
-- New stops get `not_saved` once the stops and reports take a quarter of the memory limit (`STET_MEMORY`, or else the machine's), to leave room for sending the stops that were accepted. That goes by an estimate of their size, so room comes back as soon as a stop leaves the record or a report is dismissed, and a restart adds none. 32 MiB holds about 44,000 stops with addresses of 40 bytes, or over 100,000 in routes of 10 to 16 such stops.
+- New stops get `not_saved` once the stops and reports take a quarter of the memory limit (`STET_MEMORY`, or else the machine's), to leave room for sending the stops that were accepted. That goes by an estimate of their size, so room comes back as soon as a stop leaves the record or a report is dismissed. 32 MiB holds about 44,000 stops with addresses of 40 bytes, or over 100,000 in routes of 10 to 16 such stops.
 - Reports take memory until they're dismissed, and count toward that quarter. They and the empty routes may go beyond it until the relay really uses 40% of the limit, which comes sooner after a day's work, or the stops and reports are estimated at 35%. Then new stops are refused, and so is a new report, with `try_later`, if 500 are waiting. That leaves room for sending routes and listing reports.
 - A `dismiss` of over 500 reports discards them 500 at a time, oldest first. If it's cut short, it gets `maybe_saved` or no reply, and can be sent again.
 - A connected van takes memory too: 70 to 200 KB with a route of 100 stops, which doesn't count toward that quarter. If there isn't enough for the whole fleet, connections are refused, reset or told `try_later`, and nothing that's owed is lost.

@@ -36,7 +36,7 @@ Each message is one line of JSON over TCP, and its `type` says what it is. A mes
 
 The other requests get `{"type":"ok"}`, or an `error` with a `message` and a `code`: `duplicate_stop`, `still_canceling`, `already_delivered`, `unknown_stop`, `unknown_place`, `route_full`, `unknown_report` (for a number that hasn't been given yet), `not_saved` or `maybe_saved`. A `clear` can get the last two as well. With no reply, the change may still be on its way, so it can yet be made after a `show` that lacks it.
 
-`maybe_saved` means that the disk failed partway through a save:
+`maybe_saved` means that a save was cut short, usually by a failing disk:
 - **After a change to a route,** ask for `show`. If it has no `uncertain` field, it tells what happened.
 - **While `show` has `"uncertain":true`,** a restart could still make a change that it lacks, so don't count on that change either way. Have the disk seen to, and call the driver if it's urgent. If you still want the change, send it again for as long as it gets `not_saved` or `maybe_saved`. The field goes once any change has been written to disk, or the relay restarts. Then ask for `show` again, and put right whatever isn't as you want it. A request that changes nothing, such as a `clear` with a count of 0, doesn't settle the matter.
 - **After a `dismiss`,** some or all of those reports may be gone, and those that are still listed may go at a restart. Send the same `dismiss` until it gets `ok`. That's safe, since no number is reused.
@@ -50,7 +50,7 @@ Each has all the unfinished stops in driving order, and every cancellation that 
 
 While an answer is missing, the update is sent again after 5 s, 10 s, 20 s, 40 s and then every minute, with any newer changes merged in. A large update gets longer: each wait is at least one second for each full 250 bytes of the update's line that was last sent, counting its LF, but never over a minute. So a line of 5,090 bytes waits 20 s, 20 s, 20 s, 40 s and then a minute. A handheld that has acked is sent any news at once.
 
-Copies still queue on a link that takes longer than that wait to carry the line and bring back the ack, and a change then waits behind them. That happens in two cases:
+Copies still queue on a link that takes longer than that wait to carry the line and bring back the ack, and a change then waits behind them. That takes a long stall, or one of these:
 - **The link carries less than about 250 bytes a second,** and the line takes it over 5 s. The wait is in whole seconds, so a short line can need up to 300.
 - **The line takes over a minute.** That's over 15,000 bytes at 250 bytes a second, or 24,000 at 400, which is about 190 stops with addresses of 100 bytes.
 
