@@ -1,7 +1,7 @@
 # Notes
 
 ## Open questions
-- **May a driver's name ever be retired?** An empty route keeps a small row, so that its update numbers never go back and an old answer can't pass for a new one. When memory is short, each of those rows takes 100 bytes from the room for stops, so in 32 MiB about 13,000 of them can use up the spare fifth in rule 14. Beyond that, rule 14 gives way to rule 1. Only a fleet that keeps making up new names gets there.
+- **May a driver's name ever be retired?** An empty route keeps a small row, so that its update numbers never go back and an old answer can't pass for a new one. Once the relay really uses half of its memory limit, each of those rows takes 100 bytes from the room for stops, so in 32 MiB about 13,000 of them can use up the spare fifth in rule 14. Beyond that, rule 14 gives way to rule 1. Only a fleet that keeps making up new names gets there.
 
 ## Rules that must always hold
 1. A stop that a driver has, or may have, stays on the record, with its address, until the handheld returns the receipt for that very cancellation.
@@ -44,7 +44,7 @@
 - If the relay can't save an exchange with a handheld, it sends the error `try_later` and closes the connection. What's owed is kept, and goes out once it can be saved.
 - `show` is uncertain for every driver at once. A handheld's `try_later` makes it so too, if that exchange may have been saved. It stays so until another change is written or the relay restarts, even if the disk has recovered.
 - New stops get `not_saved` once the stops and reports take a quarter of the memory limit (`STET_MEMORY`, or else the machine's), to leave room for sending the stops that were accepted. That goes by an estimate of their size, so room comes back as soon as a stop leaves the record or a report is dismissed. 32 MiB holds about 44,000 stops with addresses of 40 bytes, or over 100,000 in routes of 10 to 16 such stops.
-- Reports take memory until they're dismissed, and count toward that quarter. They and the empty routes may go beyond it until the relay really uses 40% of the limit, which comes sooner after a day's work, or the stops and reports are estimated at 35%. Then new stops are refused, and so is a new report, with `try_later`, if 500 are waiting. That leaves room for sending routes and listing reports.
+- Reports take memory until they're dismissed, and count toward that quarter. They may go beyond it until the relay really uses 40% of the limit, which comes sooner after a day's work, or the stops and reports are estimated at 35%. Then a new one gets `try_later` if 500 are waiting. That leaves room for sending routes and listing reports.
 - A `dismiss` of over 500 reports discards them 500 at a time, oldest first. If it's cut short, it gets `maybe_saved` or no reply, and can be sent again.
 - A connected van takes memory too: 70 to 200 KB with a route of 100 stops, which doesn't count toward that quarter. If there isn't enough for the whole fleet, connections are refused, reset or told `try_later`, and nothing that's owed is lost.
 - On a full disk, new stops are refused first. Other changes then draw on a small reserve, so a large route or a busy fleet soon gets `not_saved` and `try_later` too.

@@ -54,18 +54,24 @@ fn Memory.fits(self, bytes: Int, percent: Int) -> Bool {
   own_needs + bytes < @limit / 100 * percent
 }
 
-// Empty routes don't count toward the stops' share, or yesterday's drivers would crowd out today's.
-pub fn Load.has_room_for_stops(self, memory: Memory?) -> Bool {
-  known = memory else return true
-  known.fits(@stops_and_reports, share_percent) and @has_room_for_reports(known)
+fn Memory.uses_less_than(self, percent: Int) -> Bool { @used < @limit / 100 * percent }
+
+// Such a load always has room, whatever earlier work has left in use.
+fn Load.is_within_share(self, memory: Memory) -> Bool {
+  memory.fits(@stops_and_reports + @empty_routes * empty_route_size, share_percent)
 }
 
-// Data that's within its share always has room. Reports go on beyond it, since a handheld's
-// receipts wait behind them, but have to leave memory for sending routes and listing reports. That
-// takes both figures: the estimate misses part-used pages, and `used` misses the growth of unsent
-// routes.
+// Empty routes only count once memory is short, or yesterday's drivers would crowd out today's.
+pub fn Load.has_room_for_stops(self, memory: Memory?) -> Bool {
+  known = memory else return true
+  @is_within_share(known)
+    or (known.fits(@stops_and_reports, share_percent) and known.uses_less_than(50))
+}
+
+// Reports go on after new stops have ended, since a handheld's receipts wait behind them. But they
+// have to leave memory for sending routes and listing reports. That takes both figures: the
+// estimate misses part-used pages, and `used` misses the growth of unsent routes.
 pub fn Load.has_room_for_reports(self, memory: Memory?) -> Bool {
   known = memory else return true
-  known.fits(@stops_and_reports + @empty_routes * empty_route_size, share_percent)
-    or (known.fits(@stops_and_reports, 35) and known.used < known.limit / 100 * 40)
+  @is_within_share(known) or (known.fits(@stops_and_reports, 35) and known.uses_less_than(40))
 }

@@ -25,5 +25,5 @@ test "reports also end once the data is estimated at 35%, however little is in u
 
 test "empty routes leave stops their whole share, until memory is really short" {
   load = Load { stops_and_reports: share - 1, empty_routes: 50_000 }
-  expect load.has_room_for_stops(using(39)) and not load.has_room_for_stops(using(40))
+  expect load.has_room_for_stops(using(49)) and not load.has_room_for_stops(using(50))
 }
