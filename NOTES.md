@@ -1,51 +1,49 @@
 # Notes
 
-## Open questions
-- **May a driver's name ever be retired?** An empty route keeps a small row, so that its update numbers never go back and an old answer can't pass for a new one. Once the relay really uses half of its memory limit, each of those rows takes 100 bytes from the room for stops, so in 32 MiB about 13,000 of them can use up the spare fifth in rule 14. Beyond that, rule 14 gives way to rule 1. Only a fleet that keeps making up new names gets there.
-
 ## Rules that must always hold
-1. A stop that a driver has, or may have, stays on the record, with its address, until the handheld returns the receipt for that very cancellation.
-2. If a canceled stop ever went out, its cancellation is sent until it's confirmed. If it never went out, the driver never hears of it.
-3. Once a van is in reach, it ends up with exactly the stops that the dispatchers planned and that aren't finished, in their order.
-4. However many changes pile up for a driver, they go out as one update.
-5. One unreachable van never holds up another van, or a dispatcher.
-6. Nothing that's owed to a driver is forgotten when the relay stops, however it stops.
-7. Dispatchers can find out about every driver who isn't answering.
-8. A recorded report is listed exactly once until it's dismissed, however often it's repeated and however the relay stops. Reports are numbered from 1 with no gaps, and no number is reused.
-9. Once a stop is recorded as delivered, no later update lists it, and its outcome never changes.
-10. A report finishes only the stop that it was made for, never a later one with the same name.
-11. Clearing touches only that driver's delivered stops. Every other stop keeps its status and its order.
-12. A clear is made whole or not at all, and one that was confirmed isn't undone, however the relay stops.
-13. Clearing never discards, alters or adds a report.
-14. A day's work that fits on a fresh relay, with a fifth of its room to spare, fits again once the day before has been cleared away. A relay that's full can still deliver all that it accepted.
-15. A van that's idle adds nothing noticeable to the time of anyone else's messages.
-16. Unless it says that it's uncertain, `show` never lacks an answered change that a restart then makes.
+1. A stop that a driver has, or may have, stays on the record, with its address, until the handheld returns the receipt for that very cancellation, which is sent until then. If a canceled stop never went out, the driver never hears of it.
+2. Once a van is in reach, it ends up with exactly the stops that the dispatchers planned and that aren't finished, in their order. However many changes pile up for it, they go out as one update.
+3. A van that's unreachable or idle never holds up another van or a dispatcher, and adds nothing noticeable to the time of their messages.
+4. However the relay stops, nothing that's owed to a driver is forgotten, and no change that was confirmed is undone.
+5. Dispatchers can find out about every driver who isn't answering.
+6. A recorded report is listed exactly once, unaltered, until it's dismissed, however often it's repeated and however the relay stops. Reports are numbered from 1 with no gaps, and no number is reused.
+7. A report finishes only the stop that it was made for, never a later one with the same name. Once a stop is recorded as delivered, no later update lists it, and its outcome never changes.
+8. A clear is made whole or not at all, and touches nothing but that driver's delivered stops. Every other stop keeps its status and its order.
+9. A day's work that fits on a fresh relay, with a fifth of its room to spare, fits again once the day before has been cleared away, apart from the room that new drivers' names have taken. A relay that's full can still deliver all that it accepted.
+10. Unless it says that it's uncertain, `show` never lacks an answered change that a restart then makes.
 
 ## Other rules
-- A route holds 1,000 stops, counting those that are finished or being canceled. A driver's or a stop's name has 1 to 64 bytes, and an address 1 to 500. Names are compared exactly, and a stop's name only has to be unique on its route.
-- A line ends in LF or CR LF. One of over 8,192 bytes without that ending, or one that stalls for a minute partway, closes its connection with no reply. So does a minute in which a client reads nothing of a blocked write.
-- Drivers aren't registered. A change for a misspelled name is accepted, and that driver is then reported as silent. Nor are they retired: one who never returns a receipt stays silent, and every name that was ever given a stop keeps a small row.
-- The relay takes a handheld's word for its driver, and encrypts nothing. Idle clients can take all of an address's connections.
-- Canceling a stop that's already being canceled succeeds, and keeps the first cancellation. Such a stop can't be moved, or named in `before`.
-- A stop that's added again while it's being canceled shows as `queued`, and has to be acknowledged again, even if the cancellation never went out. Canceling it again still takes a receipt. The same goes for a failed stop that's added again.
-- Withdrawing a cancellation starts another try only if the stop had failed. Otherwise a `failed` from before the cancellation still counts.
-- While a van is out of reach, its cleared stops count toward the 1,000 and keep their names, and its driver becomes silent. Rule 1 has no exception for them.
-- A delivered stop that's already being canceled shows as `canceling`, so `clear` doesn't count it, and it keeps its first cancellation.
-- In data from before the relay took reports, a stop that was being canceled, or whose cancellation was withdrawn, counts as listed from update 1. So a report for an earlier stop of that name counts for it too.
+
+### Stops
+- A driver's or a stop's name has 1 to 64 bytes, and an address 1 to 500. Names are compared exactly, and a stop's name only has to be unique on its route.
+- Drivers aren't registered. A change for a misspelled name is accepted, and that driver is then reported as silent.
 - An `add` whose `before` is unknown gets `unknown_place`, whatever else is wrong with it.
+- A stop that's being canceled keeps its first cancellation, even if it's delivered. Canceling it again succeeds, and `clear` doesn't count it. It can't be moved, or named in `before`.
+- A stop that's added again, after it failed or while it's being canceled, shows as `queued` and has to be acknowledged again, even if the cancellation never went out. Canceling it again still takes a receipt. It starts another try only if it had failed, so otherwise a `failed` from before the cancellation still counts.
 - A report that doesn't change what updates list causes no update, and starts no wait. That's a report of a stop that's being canceled, or a `delivered` for one that shows as `failed`.
+- In data from before the relay took reports, a stop that was being canceled, or whose cancellation was withdrawn, counts as listed from update 1. So a report for an earlier stop of that name counts for it too.
+
+### Connections
+- The relay takes a handheld's word for its driver, and encrypts nothing. Idle clients can take all of an address's connections.
+- A line ends in LF or CR LF. One of over 8,192 bytes without that ending, or one that stalls for a minute partway, closes its connection with no reply. So does a minute in which a client reads nothing of a blocked write. Otherwise a stalled link stays open.
+- A driver's newest connection closes the older one. The newest is the one that was opened last, whichever hello arrives first. It's sent the route until it acknowledges it, but a route that an earlier handheld had confirmed stays settled meanwhile, so the driver isn't silent.
 - An update counts as having gone out once the relay starts to send it, even if the link turns out to be dead.
 - An ack or a receipt that's late, repeated or for something that was never sent is ignored, with no reply.
-- A driver's newest connection closes the older one. The newest is the one that was opened last, whichever hello arrives first.
-- A stalled link stays open, and delivers its queued retries in a row when it recovers.
-- A new connection is sent the route until it's acknowledged. If an earlier handheld had confirmed it all, the route stays settled meanwhile, so the driver isn't silent.
-- A driver is silent once something has been owed for `--silent-after` with no answer to the oldest thing owed, whether or not the van is connected. Time while the relay is down counts. A driver who is owed nothing is never silent.
-- Waits are measured by the machine's clock. If that's set back, a driver whose wait now seems to begin over a minute in the future counts as silent too. So a driver who doesn't answer is never off the list for longer than `--silent-after` and a minute at a stretch, once the clock is left alone.
-- If the relay can't save an exchange with a handheld, it sends the error `try_later` and closes the connection. What's owed is kept, and goes out once it can be saved.
-- `show` is uncertain for every driver at once. A handheld's `try_later` makes it so too, if that exchange may have been saved. It stays so until another change is written or the relay restarts, even if the disk has recovered.
-- New stops get `not_saved` once the stops and reports take a quarter of the memory limit (`STET_MEMORY`, or else the machine's), to leave room for sending the stops that were accepted. That goes by an estimate of their size, so room comes back as soon as a stop leaves the record or a report is dismissed. 32 MiB holds about 44,000 stops with addresses of 40 bytes, or over 100,000 in routes of 10 to 16 such stops.
-- Reports take memory until they're dismissed, and count toward that quarter. They may go beyond it until the relay really uses 40% of the limit, which comes sooner after a day's work, or the stops and reports are estimated at 35%. Then a new one gets `try_later` if 500 are waiting. That leaves room for sending routes and listing reports.
-- A `dismiss` of over 500 reports discards them 500 at a time, oldest first. If it's cut short, it gets `maybe_saved` or no reply, and can be sent again.
-- A connected van takes memory too: 70 to 200 KB with a route of 100 stops, which doesn't count toward that quarter. If there isn't enough for the whole fleet, connections are refused, reset or told `try_later`, and nothing that's owed is lost.
-- On a full disk, new stops are refused first. Other changes then draw on a small reserve, so a large route or a busy fleet soon gets `not_saved` and `try_later` too.
 - A shutdown doesn't wait for answers, and gives a blocked write up to 4 seconds.
+
+### Silent drivers
+- A driver is silent once something has been owed for `--silent-after` with no answer to the oldest thing owed, whether or not the van is connected. Time while the relay is down counts. So one who never returns a receipt stays silent, and one who is owed nothing never is.
+- Waits are measured by the machine's clock. If that's set back, a driver whose wait now seems to begin over a minute in the future counts as silent too. So a driver who doesn't answer is never off the list for longer than `--silent-after` and a minute at a stretch, once the clock is left alone.
+
+### The disk
+- If the relay can't save an exchange with a handheld, it sends the error `try_later` and closes the connection. What's owed is kept, and goes out once it can be saved.
+- `show` is uncertain for every driver at once. A handheld's `try_later` makes it so too, if that exchange may have been saved. The disk's recovery doesn't end that by itself.
+- A `dismiss` of over 500 reports discards them 500 at a time, oldest first. If it's cut short, it gets `maybe_saved` or no reply.
+- On a full disk, new stops are refused first. Other changes then draw on a small reserve, so a large route or a busy fleet soon gets `not_saved` and `try_later` too.
+
+### Memory
+- New stops get `not_saved` once the stops and reports take a quarter of the memory limit (`STET_MEMORY`, or else the machine's), to leave room for sending the stops that were accepted. That goes by an estimate of their size, so room comes back as soon as a stop leaves the record or a report is dismissed.
+- 32 MiB holds about 44,000 stops with addresses of 40 bytes, or over 100,000 in routes of 10 to 16 such stops. A route of 17 to 20, or of very short stops, counts for the room that it takes once it's sent, which can be three times as much as before.
+- Reports may go beyond that quarter until the relay really uses 40% of the limit, which comes sooner after a day's work, or the stops and reports are estimated at 35%. Then a new one gets `try_later` if 500 are waiting. That leaves room for sending routes and listing reports.
+- A driver's name is never retired. An empty route keeps a small row, so that its update numbers never go back. Once the relay really uses half of its memory limit, each of those rows takes 100 bytes from the room for stops, so in 32 MiB about 13,000 of them can use up the spare fifth in rule 9.
+- A connected van takes memory too: 70 to 200 KB with a route of 100 stops, which doesn't count toward that quarter. If there isn't enough for the whole fleet, connections are refused, reset or told `try_later`.
