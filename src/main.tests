@@ -3,7 +3,7 @@ import tasks
 import server/scenarios { close, move_clock, power_loss, set_disk_fault, start, wait, write_bytes }
 import ./players {
   ack, add, add_request, addresses, cancel, cancel_request, dial, greet, heard, hello, ok,
-  open_stalled, receipt, record, say, show, with_relay,
+  open_stalled, receipt, record, restart, say, show, with_relay,
 }
 
 // ## Dispatchers
@@ -68,8 +68,7 @@ test "a change is confirmed only once it's on disk" with scenarios {
     expect say("desk", add_request("ann", "b")).contains(`"code":"not_saved"`)
     set_disk_fault(:ok)
     power_loss()
-    start([])
-    close("desk")
+    restart()
     expect record("ann") == "a:queued"
   })
 }
@@ -293,7 +292,7 @@ test "a driver who fell silent before a restart is reported at once" with scenar
   with_relay(() => {
     add("ann", "a")
     wait(3m)
-    start([])
+    restart()
     expect say("watcher", `{"type":"watch"}`).lines() == [ok, `{"type":"silent","drivers":["ann"]}`]
   })
 }
@@ -356,7 +355,7 @@ test "time while the relay is down counts toward a driver's silence" with scenar
     add("ann", "a")
     power_loss()
     wait(100s)
-    start([])
+    restart()
     expect say("watcher", `{"type":"watch"}`) == ok and alerts(15s) == ""
     expect alerts(10s) == `{"type":"silent","drivers":["ann"]}`
   })

@@ -1,6 +1,6 @@
 // Helpers with which scenes play the relay's clients.
 import json
-import server/scenarios { connect_to, write_bytes }
+import server/scenarios { connect_to, start, write_bytes }
 import ./dispatchers
 import ./handhelds
 import ./main
@@ -16,8 +16,22 @@ pub const addresses: List<Text> = [
   "127.0.0.1:{handheld_port}",
 ]
 
-pub fn with_relay(scene: fn()) {
-  scenarios.run(main.main, settings: addresses.map(word => word[..]), scene)
+// `data` has the files that the relay finds in its data folder, each with its name.
+pub fn with_relay(data: [(Str, [u8])] = [], scene: fn()) {
+  paths = data.map(((name, _)) => "data/{name}")
+  scenarios.run(
+    main.main,
+    settings: addresses.map(word => word[..]),
+    files: List.filled_by(data.size, at => (paths[at][..], data[at].1)),
+    scene,
+  )
+}
+
+// Starts the relay again on the same disk, and dials the desk again. If it's still running, it's
+// stopped by SIGTERM first.
+pub fn restart() {
+  start([])
+  connect_to("desk", scenarios.port)
 }
 
 // Sends a line on the named connection, and returns what arrives within a second.

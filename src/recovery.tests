@@ -3,17 +3,14 @@
 import json
 import tasks
 import server/scenarios {
-  checkpoint, connect_to, kill, main_host, power_loss, send_sigterm, set_disk_fault, start, wait,
-  write_bytes,
+  checkpoint, kill, main_host, power_loss, send_sigterm, set_disk_fault, start, wait, write_bytes,
 }
 import ./handhelds
 import ./players {
   ack, add, add_request, all_reports, cancel, cancel_request, clear, cleared, dial, dismiss,
-  dismiss_request, heard, hello, listed, ok, receipt, record, report, report_message, say, set_out,
-  show, with_relay,
+  dismiss_request, heard, hello, listed, ok, receipt, record, report, report_message, restart, say,
+  set_out, show, with_relay,
 }
-
-fn redial_desk() { connect_to("desk", scenarios.port) }
 
 test "a shutdown is prompt, says what's owed, and the next run delivers it" with scenarios {
   with_relay(() => {
@@ -28,8 +25,7 @@ test "a shutdown is prompt, says what's owed, and the next run delivers it" with
     expect since.exit_codes() == [0] and checkpoint().at - since.at < 1000
     expect since.was_logged("drivers with updates still owed: 2")
 
-    start([])
-    redial_desk()
+    restart()
     expect hello("ann", "ann") == "2: -a/2" and hello("bo", "bo") == "1: a"
     expect receipt("ann", "a", 2) == "" and record("ann") == ""
     expect record("cy") == "a:acknowledged"
@@ -41,8 +37,7 @@ test "a stop that went out just before a crash still needs its cancellation" wit
     add("ann", "a")
     expect hello("van", "ann") == "1: a"
     if each(true, false) { kill() } else { power_loss() }
-    start([])
-    redial_desk()
+    restart()
     cancel("ann", "a")
     expect hello("van", "ann") == "2: -a/2"
   })
@@ -60,8 +55,7 @@ test "a change whose sync fails is maybe_saved, and isn't shown or sent" with sc
     wait(10s)
     if each(true, false) {
       power_loss()
-      start([])
-      redial_desk()
+      restart()
     }
 
     expect record("ann") == "a:acknowledged"
@@ -81,8 +75,7 @@ test "on a slow disk, each ok waits for its own change, and comes in order" with
 
     power_loss()
     set_disk_fault(:ok)
-    start([])
-    redial_desk()
+    restart()
     expect record("ann") == if waits_for_cancel { "b:queued" } else { "a:queued b:queued" }
   })
 }
@@ -127,8 +120,7 @@ test "on a full disk, new stops are refused, and what's owed can still be settle
     expect ack("van", 1) == "2: c b -a/2" and ack("van", 2) == "" and receipt("van", "a", 2) == ""
 
     power_loss()
-    start([])
-    redial_desk()
+    restart()
     expect record("ann") == "c:acknowledged b:acknowledged"
   })
 }
@@ -198,8 +190,7 @@ test "whatever fails, confirmed changes reach the van, and it has no stop off th
     )
 
     power_loss()
-    start([])
-    redial_desk()
+    restart()
     recorded = recorded_stops()
     expect held.all(id => recorded.has(id))
 
@@ -218,15 +209,13 @@ test "reports, their numbers and their dismissal outlast a crash" with scenarios
     expect hello("van", "ann") == "1: s1 s2" and ack("van", 1) == ""
     expect report("van", "s1", 1, "delivered") == "recorded | 2: s2"
     if each(true, false) { kill() } else { power_loss() }
-    start([])
-    redial_desk()
+    restart()
     expect listed() == ["1 ann s1 delivered"] and hello("van", "ann") == "2: s2"
     expect say("desk", dismiss_request(2)).contains(`"code":"unknown_report"`)
     for _ in 0..2 { dismiss(1) }
 
     if each(true, false) { send_sigterm() } else { power_loss() }
-    start([])
-    redial_desk()
+    restart()
     expect hello("van", "ann") == "2: s2"
     expect report("van", "s1", 1, "delivered") == "repeat" and listed() == []
     expect report("van", "s2", 2, "delivered") == "recorded" and listed() == ["2 ann s2 delivered"]
@@ -316,8 +305,7 @@ test "whatever fails, a report is listed once, and just if its stop is finished"
       simulate(() => tasks.map(drivers, driver => try_to_report(driver) or try_to_report(driver)))
 
     power_loss()
-    start([])
-    redial_desk()
+    restart()
     survivors = listed()
     for at, driver in drivers {
       is_listed = survivors.any(line => line.contains(driver))
@@ -340,8 +328,7 @@ test "a confirmed clear outlasts a crash, and so does the report" with scenarios
     expect report("ann", "s1", 1, "delivered") == "recorded | 2: s2" and ack("ann", 2) == ""
     expect clear("ann") == cleared(1)
     if each(true, false) { kill() } else { power_loss() }
-    start([])
-    redial_desk()
+    restart()
     expect hello("ann", "ann") == "3: s2 -s1/3"
     expect ack("ann", 3) == "" and receipt("ann", "s1", 3) == ""
     expect record("ann") == "s2:acknowledged" and listed() == ["1 ann s1 delivered"]
@@ -391,8 +378,7 @@ test "whatever fails, a clear is made whole or not at all, and changes no report
     was_confirmed = simulate(() => clear("ann") == cleared(2))
 
     power_loss()
-    start([])
-    redial_desk()
+    restart()
     survivors = record("ann")
     expect survivors == after_clearing or (survivors == before_clearing and not was_confirmed)
     expect all_reports() == reports

@@ -1,11 +1,9 @@
 // Scenes in which a failing disk leaves it open whether a change was saved.
 import tasks
-import server/scenarios {
-  connect_to, kill, main_host, power_loss, send_sigterm, set_disk_fault, start, wait,
-}
+import server/scenarios { kill, main_host, power_loss, send_sigterm, set_disk_fault, wait }
 import ./players {
   ack, add, add_request, cancel, cancel_request, clear, cleared, dismiss, dismiss_request, hello,
-  is_refused, ok, receipt, record, report, say, set_out, show, with_relay,
+  is_refused, ok, receipt, record, report, restart, say, set_out, show, with_relay,
 }
 
 // Lets that many writes, syncs and truncations through, and fails the rest. After just one, a
@@ -16,12 +14,6 @@ fn break_disk(after: Int = 1) {
 
 fn mend_disk() {
   main_host().edit_disk(disk => { disk.failing_changes = [] })
-}
-
-fn start_on_working_disk() {
-  mend_disk()
-  start([])
-  connect_to("desk", scenarios.port)
 }
 
 fn is_uncertain(driver: Str) -> Bool {
@@ -44,7 +36,8 @@ test "after maybe_saved, show is uncertain until a restart" with scenarios {
     expect is_uncertain("ann") and record("ann") == "s1:acknowledged"
 
     send_sigterm()
-    start_on_working_disk()
+    mend_disk()
+    restart()
     expect not is_uncertain("ann")
     expect record("ann") == "s1:canceling" and hello("van", "ann") == "2: -s1/2"
   })
@@ -59,7 +52,7 @@ test "show is certain again once another change is saved, and a restart agrees" 
 
     shown = show("ann")
     kill()
-    start_on_working_disk()
+    restart()
     expect show("ann") == shown
   })
 }
@@ -95,7 +88,8 @@ fn make(change: Change) {
 fn expect_restart_to_agree(drivers: [Str]) {
   before = drivers.map(driver => show(driver))
   if each(true, false) { kill() } else { power_loss() }
-  start_on_working_disk()
+  mend_disk()
+  restart()
   for at, driver in drivers {
     if not before[at].contains(`"uncertain":true`) { expect show(driver) == before[at] }
     expect not is_uncertain(driver)

@@ -1,8 +1,8 @@
 // Data that older relays saved has to open, with its reports, and its stops have to be reportable.
-import server/scenarios { connect_to, power_loss, start }
-import ./main
+import server/scenarios { power_loss }
 import ./players {
-  add, addresses, cancel, dismiss, dismiss_request, hello, is_refused, listed, record, report, say,
+  add, cancel, dismiss, dismiss_request, hello, is_refused, listed, record, report, restart, say,
+  with_relay,
 }
 
 // The relay wrote these files before it took reports, and the journal's padding has been cut.
@@ -16,18 +16,8 @@ const before_reports = embed "../test/before_reports/"
 // 2, which listed s2.
 const counter_as_field = embed "../test/counter_as_field/"
 
-fn with_old_data(files: [(Str, [u8])], scene: fn()) {
-  paths = files.map(((name, _)) => "data/{name}")
-  scenarios.run(
-    main.main,
-    settings: addresses.map(word => word[..]),
-    files: List.filled_by(files.size, at => (paths[at][..], files[at].1)),
-    scene,
-  )
-}
-
 test "an older relay's stops can be reported, even one that's being canceled" with scenarios {
-  with_old_data(before_reports, () => {
+  with_relay(data: before_reports, () => {
     expect record("ann") == "s1:acknowledged s2:canceling" and hello("van", "ann") == "2: s1 -s2/2"
     for stop in ["s1", "s2"] { expect report("van", stop, 1, "delivered") == "recorded" }
     expect listed() == ["1 ann s1 delivered", "2 ann s2 delivered"]
@@ -38,7 +28,7 @@ test "an older relay's stops can be reported, even one that's being canceled" wi
 }
 
 test "an older relay's stop is told from an earlier one with its name" with scenarios {
-  with_old_data(before_reports, () => {
+  with_relay(data: before_reports, () => {
     expect record("bob") == "s1:sent s2:sent s3:queued"
     if each(true, false) {
       cancel("bob", "s1")
@@ -54,7 +44,7 @@ test "an older relay's stop is told from an earlier one with its name" with scen
 }
 
 test "an older relay's reports keep their numbers, and the next one follows them" with scenarios {
-  with_old_data(counter_as_field, () => {
+  with_relay(data: counter_as_field, () => {
     expect listed() == ["4 bob s1 failed"] and is_refused(dismiss_request(5), "unknown_report")
     is_dismissed = each(true, false)
     if is_dismissed { dismiss(4) }
@@ -64,8 +54,7 @@ test "an older relay's reports keep their numbers, and the next one follows them
 
     dismiss(5)
     power_loss()
-    start([])
-    connect_to("desk", scenarios.port)
+    restart()
     expect hello("van", "bob") == "3:" and report("van", "s2", 2, "delivered") == "recorded"
     expect listed() == ["6 bob s2 delivered"]
   })
