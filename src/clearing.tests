@@ -4,7 +4,7 @@ import tasks
 import server/scenarios { close, wait }
 import ./players {
   ack, add, add_request, all_reports, clear, clear_request, cleared, heard, hello, is_refused,
-  listed, receipt, record, report, say, set_out, show, waiting_since, with_relay,
+  listed, receipt, record, report, say, set_out, show, waiting_since, watch, with_relay,
 }
 
 // Acknowledges that update, and returns the receipts for the cancellations that were new in it.
@@ -46,7 +46,7 @@ test "a clear doesn't wait for the van, but its stops stay until their receipts"
 
     wait(3m)
     expect clear("ann") == cleared(0)
-    expect say("watcher", `{"type":"watch"}`).ends_with(`{"type":"silent","drivers":["ann"]}`)
+    expect watch("watcher").ends_with(`{"type":"silent","drivers":["ann"]}`)
     expect hello("ann", "ann") == "3: s2 -s1/3" and ack("ann", 3) == ""
     expect report("ann", "s1", 1, "delivered") == "repeat"
     expect is_refused(add_request("ann", "s1", each("Elm St", "9 Ash St")), "already_delivered")

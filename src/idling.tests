@@ -2,8 +2,8 @@
 import runtime
 import server/scenarios { close }
 import ./players {
-  ack, add, cancel, clear, cleared, dismiss, heard, hello, listed, ok, receipt, record, report, say,
-  set_out, with_relay,
+  ack, add, cancel, clear, cleared, dismiss, heard, hello, listed, move, ok, receipt, record,
+  report, set_out, watch, with_relay,
 }
 
 const idle_vans = 30
@@ -20,11 +20,10 @@ fn steps_of(work: fn()) -> Int {
 
 // Sends every kind of message for that driver, and returns the steps that each took.
 fn steps_of_each_message(driver: Str, first_report: Int) -> List<(Str, Int)> {
-  move = "\{\"type\":\"move\",\"driver\":\"{driver}\",\"stop\":\"a\"}"
   steps: List<(Str, Int)> = [
     ("add for a new driver", steps_of(() => add(driver, "a"))),
     ("add", steps_of(() => add(driver, "b"))),
-    ("move", steps_of(() => { expect say("desk", move) == ok })),
+    ("move", steps_of(() => move(driver, "a"))),
     ("hello", steps_of(() => { expect hello(driver, driver) == "1: b a" })),
     ("second hello", steps_of(() => { expect hello("van", driver) == "1: b a" })),
     ("ack", steps_of(() => { expect ack("van", 1) == "" })),
@@ -41,7 +40,7 @@ fn steps_of_each_message(driver: Str, first_report: Int) -> List<(Str, Int)> {
     ("ack with news", steps_of(() => { expect ack("van", 2) == "3: -b/3 -a/3" })),
     ("receipt", steps_of(() => { expect receipt("van", "a", 3) == "" })),
     ("show", steps_of(() => { expect record(driver) == "b:canceling" })),
-    ("watch", steps_of(() => { expect say("watcher", `{"type":"watch"}`) == ok })),
+    ("watch", steps_of(() => { expect watch("watcher") == ok })),
   ]
   for link in ["van", "watcher", driver] { close(link) }
   steps

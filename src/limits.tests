@@ -1,12 +1,15 @@
 // The limits on what a client may send, and on how long it may stall.
 import server/scenarios { connect_to, wait, write_bytes }
-import ./players { ack, add, add_request, dial, heard, hello, ok, record, say, with_relay }
+import ./players {
+  ack, add, add_request, dial, heard, hello, hello_message, is_refused, ok, record, say, watch,
+  with_relay,
+}
 
 // Opens the connection "client", at each of the points where the relay waits for a line.
 fn open_each_client() {
   match each(0..4) {
     0 => connect_to("client", scenarios.port)
-    1 => expect say("client", `{"type":"watch"}`) == ok
+    1 => expect watch("client") == ok
     2 => dial("client")
     else => expect hello("client", "ann") == ""
   }
@@ -46,12 +49,10 @@ test "a client may be quiet between lines for as long as it likes" with scenario
 test "a blocked write is given up after a minute, and the update is still owed" with scenarios {
   with_relay(() => {
     // This route is more than the link's buffer holds.
-    for n in 0..200 {
-      expect say("desk", add_request("ann", "{n}", "x".repeat(500))) == ok
-    }
+    for n in 0..200 { add("ann", "{n}", "x".repeat(500)) }
 
     dial("van")
-    _ = write_bytes("van", `{"type":"hello","driver":"ann"}` + "\n", 0s)
+    _ = write_bytes("van", hello_message("ann") + "\n", 0s)
 
     is_in_time = each(true, false)
     wait(if is_in_time { 58s } else { 62s })
@@ -95,12 +96,12 @@ test "only a line's size decides if it's too long, however it ends or is split" 
 test "a name may have 64 bytes and an address 500, even if every one is escaped" with scenarios {
   with_relay(() => {
     x = `\u0078`
-    expect say("desk", add_request(x.repeat(64), x.repeat(64), x.repeat(500))) == ok
+    add(x.repeat(64), x.repeat(64), x.repeat(500))
     too_long = each(
       add_request(x.repeat(65), "a"),
       add_request("ann", x.repeat(65)),
       add_request("ann", "a", x.repeat(501)),
     )
-    expect say("desk", too_long).contains(`"code":"bad_message"`)
+    expect is_refused(too_long, "bad_message")
   })
 }

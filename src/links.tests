@@ -1,6 +1,6 @@
 // Which of a driver's connections is served, when their hellos arrive in any order.
 import server/scenarios { write_bytes }
-import ./players { add, describe, open_stalled, with_relay }
+import ./players { add, describe, hello_message, open_stalled, with_relay }
 
 test "each driver is served on the last link that they opened, and on no other" with scenarios {
   with_relay(() => {
@@ -15,7 +15,7 @@ test "each driver is served on the last link that they opened, and on no other" 
     var stalled = copy links, accepted = List<Text>()
     while not stalled.is_empty() {
       (link, driver) = stalled.remove(each(0..stalled.size))
-      reply = write_bytes(link, "\{\"type\":\"hello\",\"driver\":\"{driver}\"}\n", 1s)
+      reply = write_bytes(link, hello_message(driver) + "\n", 1s)
       expect reply.bytes().is_empty()
       if not reply.is_closed() { accepted.push(link) }
     }

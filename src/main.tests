@@ -2,8 +2,9 @@
 import tasks
 import server/scenarios { close, move_clock, power_loss, set_disk_fault, start, wait, write_bytes }
 import ./players {
-  ack, add, add_request, addresses, cancel, cancel_request, dial, greet, heard, hello, ok,
-  open_stalled, receipt, record, restart, say, show, with_relay,
+  ack, add, add_request, addresses, cancel, cancel_request, dial, greet, has_code, heard, hello,
+  hello_message, is_refused, move, ok, open_stalled, receipt, record, restart, say, show, watch,
+  with_relay,
 }
 
 // ## Dispatchers
@@ -11,8 +12,7 @@ import ./players {
 test "a stop goes last, or before the one that's named" with scenarios {
   with_relay(() => {
     add("ann", "a")
-    expect say("desk", `{"type":"add","driver":"ann","stop":"b","address":"Elm","before":"a"}`)
-      == ok
+    add("ann", "b", "Elm", before: "a")
     expect record("ann") == "b:queued a:queued"
     expect show("ann").contains(`{"id":"b","address":"Elm","status":"queued"}`)
     expect show("bo") == `{"type":"route","driver":"bo","settled":true,"stops":[]}`
@@ -22,10 +22,10 @@ test "a stop goes last, or before the one that's named" with scenarios {
 test "stops can be moved and canceled" with scenarios {
   with_relay(() => {
     for stop in ["a", "b", "c"] { add("ann", stop) }
-    expect say("desk", `{"type":"move","driver":"ann","stop":"c","before":"a"}`) == ok
+    move("ann", "c", before: "a")
     cancel("ann", "b")
     expect record("ann") == "c:queued a:queued"
-    expect say("desk", cancel_request("ann", "b")).contains(`"code":"unknown_stop"`)
+    expect is_refused(cancel_request("ann", "b"), "unknown_stop")
   })
 }
 
@@ -36,7 +36,7 @@ test "of dispatchers who add one stop at once, just one succeeds" with scenarios
     })
 
     expect replies.count(reply => reply == ok) == 1
-    expect replies.count(reply => reply.contains(`"code":"duplicate_stop"`)) == 2
+    expect replies.count(reply => has_code(reply, "duplicate_stop")) == 2
   })
 }
 
@@ -48,7 +48,7 @@ test "a bad request ends the connection, and what follows it isn't done" with sc
       `{"type":"add","driver":"ann","stop":"a","address":"Elm","befor":"b"}`,
     )
     reply = write_bytes("other", "{bad}\n{add_request("ann", "b")}\n", 1s)
-    expect reply.contains(`"code":"bad_message"`) and reply.is_closed()
+    expect has_code(reply.bytes(), "bad_message") and reply.is_closed()
     expect record("ann") == ""
   })
 }
@@ -57,7 +57,7 @@ test "requests can be sent without waiting, and are answered in order" with scen
   with_relay(() => {
     requests = "{add_request("ann", "a")}\n{cancel_request("ann", "b")}\n\{\"type\""
     replies = write_bytes("desk", requests, 1s).bytes().utf8_lossy()
-    expect replies.lines() is [first, second] and first == ok and second.contains("unknown_stop")
+    expect replies.lines() is [first, second] and first == ok and has_code(second, "unknown_stop")
   })
 }
 
@@ -65,7 +65,7 @@ test "a change is confirmed only once it's on disk" with scenarios {
   with_relay(() => {
     add("ann", "a")
     set_disk_fault(:full)
-    expect say("desk", add_request("ann", "b")).contains(`"code":"not_saved"`)
+    expect is_refused(add_request("ann", "b"), "not_saved")
     set_disk_fault(:ok)
     power_loss()
     restart()
@@ -121,11 +121,11 @@ test "a stop that went out can't get another address until its receipt comes" wi
     add("ann", "a")
     expect hello("van", "ann") == "1: a" and ack("van", 1) == ""
     cancel("ann", "a")
-    expect say("desk", add_request("ann", "a", "Oak St")).contains(`"code":"still_canceling"`)
+    expect is_refused(add_request("ann", "a", "Oak St"), "still_canceling")
     expect show("ann").contains(`{"id":"a","address":"Elm St","status":"canceling"}`)
 
     expect heard("van") == "2: -a/2" and receipt("van", "a", 2) == ""
-    expect say("desk", add_request("ann", "a", "Oak St")) == ok
+    add("ann", "a", "Oak St")
   })
 }
 
@@ -160,8 +160,8 @@ test "a handheld that breaks the protocol is told so" with scenarios {
     dial("early")
     expect ack("early", 1) == "bad_message"
     _ = hello("van", "ann")
-    bad = each(`{"type":"hello","driver":"bo"}`, `{"type":"cancel","driver":"ann","stop":"a"}`)
-    expect say("van", bad).contains(`"code":"bad_message"`)
+    bad = each(hello_message("bo"), cancel_request("ann", "a"))
+    expect has_code(say("van", bad), "bad_message")
   })
 }
 
@@ -248,9 +248,9 @@ test "a van that stops reading holds up nobody, and can connect again" with scen
   with_relay(() => {
     // This route is more than the link's buffer holds, so the relay's write to it blocks.
     address = "x".repeat(500)
-    for n in 0..200 { expect say("desk", add_request("ann", "{n}", address)) == ok }
+    for n in 0..200 { add("ann", "{n}", address) }
     dial("stuck")
-    _ = write_bytes("stuck", `{"type":"hello","driver":"ann"}` + "\n", 0s)
+    _ = write_bytes("stuck", hello_message("ann") + "\n", 0s)
     wait(1s)
     expect record("ann").ends_with("199:sent")
 
@@ -271,7 +271,7 @@ fn alerts(patience: Duration) -> Text {
 test "a watching dispatcher is told when a driver falls silent, and when they answer"
     with scenarios {
   with_relay(() => {
-    expect say("watcher", `{"type":"watch"}`) == ok
+    expect watch("watcher") == ok
     for driver in ["ann", "bo"] { add(driver, "a") }
     _ = hello("bo", "bo")
     _ = ack("bo", 1)
@@ -293,7 +293,7 @@ test "a driver who fell silent before a restart is reported at once" with scenar
     add("ann", "a")
     wait(3m)
     restart()
-    expect say("watcher", `{"type":"watch"}`).lines() == [ok, `{"type":"silent","drivers":["ann"]}`]
+    expect watch("watcher").lines() == [ok, `{"type":"silent","drivers":["ann"]}`]
   })
 }
 
@@ -301,7 +301,7 @@ test "--silent-after sets how long a driver may owe an answer" with scenarios {
   with_relay(() => {
     seconds = each(10, 300)
     start(addresses + ["--silent-after", "{seconds}s"])
-    expect say("watcher", `{"type":"watch"}`) == ok
+    expect watch("watcher") == ok
     add("ann", "a")
     expect alerts(1s * (seconds - 1)) == ""
     expect alerts(2s) == `{"type":"silent","drivers":["ann"]}`
@@ -310,7 +310,7 @@ test "--silent-after sets how long a driver may owe an answer" with scenarios {
 
 test "every watcher is told of every silent driver, with the longest wait first" with scenarios {
   with_relay(() => {
-    expect say("watcher", `{"type":"watch"}`) == ok
+    expect watch("watcher") == ok
 
     // Cy's van never connects, Ann's never answers, and Bo's acks but sends no receipt.
     for driver in ["cy", "ann", "bo"] {
@@ -326,7 +326,7 @@ test "every watcher is told of every silent driver, with the longest wait first"
     expect alerts(2m) == `{"type":"silent","drivers":["cy","ann"]}`
     all_three = `{"type":"silent","drivers":["cy","ann","bo"]}`
     expect alerts(2m) == all_three
-    expect say("latecomer", `{"type":"watch"}`).lines() == [ok, all_three]
+    expect watch("latecomer").lines() == [ok, all_three]
 
     _ = ack("ann", 1)
     two_left = `{"type":"silent","drivers":["cy","bo"]}`
@@ -345,7 +345,7 @@ test "drivers who fall silent at the same moment are all reported" with scenario
       simulate(only: [], () => tasks.map(drivers, driver => say(driver, add_request(driver, "a"))))
     expect replies == [ok, ok, ok]
     wait(2m)
-    report = say("watcher", `{"type":"watch"}`)
+    report = watch("watcher")
     expect drivers.all(driver => report.contains("\"{driver}\""))
   })
 }
@@ -356,7 +356,7 @@ test "time while the relay is down counts toward a driver's silence" with scenar
     power_loss()
     wait(100s)
     restart()
-    expect say("watcher", `{"type":"watch"}`) == ok and alerts(15s) == ""
+    expect watch("watcher") == ok and alerts(15s) == ""
     expect alerts(10s) == `{"type":"silent","drivers":["ann"]}`
   })
 }
@@ -366,7 +366,7 @@ test "a silent driver is still reported when a fast clock is put right" with sce
     move_clock(24h)
     add("ann", "a")
     wait(3m)
-    expect say("watcher", `{"type":"watch"}`).lines() == [ok, `{"type":"silent","drivers":["ann"]}`]
+    expect watch("watcher").lines() == [ok, `{"type":"silent","drivers":["ann"]}`]
 
     move_clock(-24h)
     expect alerts(5m) == ""
@@ -376,7 +376,7 @@ test "a silent driver is still reported when a fast clock is put right" with sce
 }
 
 fn is_reported(driver: Str) -> Bool {
-  report = say("asker", `{"type":"watch"}`)
+  report = watch("asker")
   close("asker")
   report.contains("\"{driver}\"")
 }

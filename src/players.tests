@@ -41,20 +41,35 @@ pub fn say(connection: Str, line: Str) -> Text {
 
 // ## Dispatchers
 
-pub fn is_refused(request: Str, code: Str) -> Bool {
-  say("desk", request).contains("\"code\":\"{code}\"")
+pub fn has_code(reply: [u8], code: Str) -> Bool { reply.contains("\"code\":\"{code}\"") }
+
+pub fn is_refused(request: Str, code: Str) -> Bool { has_code(say("desk", request), code) }
+
+// The fields that name a stop, and maybe its place. They aren't escaped, so a scene can write its
+// own escapes.
+fn stop_fields(driver: Str, stop: Str, before: Str? = none) -> Text {
+  fields = "\"driver\":\"{driver}\",\"stop\":\"{stop}\""
+  if before is some(next) { "{fields},\"before\":\"{next}\"" } else { fields }
 }
 
-pub fn add_request(driver: Str, stop: Str, address: Str = "Elm St") -> Text {
-  "\{\"type\":\"add\",\"driver\":\"{driver}\",\"stop\":\"{stop}\",\"address\":\"{address}\"}"
+pub fn add_request(driver: Str, stop: Str, address: Str = "Elm St", before: Str? = none) -> Text {
+  "\{\"type\":\"add\",{stop_fields(driver, stop, before)},\"address\":\"{address}\"}"
 }
 
-pub fn add(driver: Str, stop: Str, address: Str = "Elm St") {
-  expect say("desk", add_request(driver, stop, address)) == ok
+pub fn add(driver: Str, stop: Str, address: Str = "Elm St", before: Str? = none) {
+  expect say("desk", add_request(driver, stop, address, before)) == ok
+}
+
+pub fn move_request(driver: Str, stop: Str, before: Str? = none) -> Text {
+  "\{\"type\":\"move\",{stop_fields(driver, stop, before)}}"
+}
+
+pub fn move(driver: Str, stop: Str, before: Str? = none) {
+  expect say("desk", move_request(driver, stop, before)) == ok
 }
 
 pub fn cancel_request(driver: Str, stop: Str) -> Text {
-  "\{\"type\":\"cancel\",\"driver\":\"{driver}\",\"stop\":\"{stop}\"}"
+  "\{\"type\":\"cancel\",{stop_fields(driver, stop)}}"
 }
 
 pub fn cancel(driver: Str, stop: Str) { expect say("desk", cancel_request(driver, stop)) == ok }
@@ -74,6 +89,9 @@ pub fn record(driver: Str) -> Text {
 }
 
 pub fn waiting_since(driver: Str) -> Text { json.parse(show(driver)).at("waiting_since").text() }
+
+// Returns the reply, and any list of silent drivers that follows it.
+pub fn watch(connection: Str) -> Text { say(connection, `{"type":"watch"}`) }
 
 pub fn all_reports() -> Text { say("desk", `{"type":"reports"}`) }
 
@@ -119,9 +137,9 @@ pub fn open_stalled(link: Str) {
   expect heard(link) == ""
 }
 
-pub fn greet(link: Str, driver: Str) -> Text {
-  describe(say(link, "\{\"type\":\"hello\",\"driver\":\"{driver}\"}"))
-}
+pub fn hello_message(driver: Str) -> Text { "\{\"type\":\"hello\",\"driver\":\"{driver}\"}" }
+
+pub fn greet(link: Str, driver: Str) -> Text { describe(say(link, hello_message(driver))) }
 
 pub fn hello(link: Str, driver: Str) -> Text {
   dial(link)

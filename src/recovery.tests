@@ -7,9 +7,9 @@ import server/scenarios {
 }
 import ./handhelds
 import ./players {
-  ack, add, add_request, all_reports, cancel, cancel_request, clear, cleared, dial, dismiss,
-  dismiss_request, heard, hello, listed, ok, receipt, record, report, report_message, restart, say,
-  set_out, show, with_relay,
+  ack, add, add_request, all_reports, cancel, cancel_request, clear, clear_request, cleared, dial,
+  dismiss, dismiss_request, has_code, heard, hello, hello_message, is_refused, listed, move, ok,
+  receipt, record, report, report_message, restart, say, set_out, show, watch, with_relay,
 }
 
 test "a shutdown is prompt, says what's owed, and the next run delivers it" with scenarios {
@@ -18,7 +18,7 @@ test "a shutdown is prompt, says what's owed, and the next run delivers it" with
     expect hello("ann", "ann") == "1: a" and ack("ann", 1) == ""
     expect hello("cy", "cy") == "1: a" and ack("cy", 1) == ""
     cancel("ann", "a")
-    expect say("watcher", `{"type":"watch"}`) == ok
+    expect watch("watcher") == ok
 
     since = checkpoint()
     send_sigterm()
@@ -48,7 +48,7 @@ test "a change whose sync fails is maybe_saved, and isn't shown or sent" with sc
     add("ann", "a")
     expect hello("van", "ann") == "1: a" and ack("van", 1) == ""
     set_disk_fault(:error)
-    expect say("desk", cancel_request("ann", "a")).contains(`"code":"maybe_saved"`)
+    expect is_refused(cancel_request("ann", "a"), "maybe_saved")
     expect record("ann") == "a:acknowledged" and heard("van") == ""
 
     set_disk_fault(:ok)
@@ -101,7 +101,7 @@ fn fill_disk() {
   main_host().edit_disk(disk => { disk.free_bytes = 0 })
   for n in 0..200 {
     reply = say("desk", add_request("filler", "{n}", "x".repeat(500)))
-    if reply.contains(`"code":"not_saved"`) { return }
+    if has_code(reply, "not_saved") { return }
     expect reply == ok
   }
 
@@ -112,11 +112,11 @@ test "on a full disk, new stops are refused, and what's owed can still be settle
   with_relay(() => {
     for stop in ["a", "b", "c"] { add("ann", stop) }
     fill_disk()
-    expect say("desk", add_request("ann", "d")).contains(`"code":"not_saved"`)
+    expect is_refused(add_request("ann", "d"), "not_saved")
 
     expect hello("van", "ann") == "1: a b c"
     cancel("ann", "a")
-    expect say("desk", `{"type":"move","driver":"ann","stop":"b"}`) == ok
+    move("ann", "b")
     expect ack("van", 1) == "2: c b -a/2" and ack("van", 2) == "" and receipt("van", "a", 2) == ""
 
     power_loss()
@@ -128,9 +128,7 @@ test "on a full disk, new stops are refused, and what's owed can still be settle
 test "an update that's too large for a full disk's reserve goes out once there's room"
     with scenarios {
   with_relay(() => {
-    for n in 0..300 {
-      expect say("desk", add_request("ann", "{n}", "x".repeat(500))) == ok
-    }
+    for n in 0..300 { add("ann", "{n}", "x".repeat(500)) }
 
     fill_disk()
     expect hello("van", "ann") == "try_later" and record("ann").ends_with("299:queued")
@@ -146,7 +144,7 @@ test "an update that's too large for a full disk's reserve goes out once there's
 // stop only when it's told to cancel it.
 fn check_in(edit held: List<Text>) {
   dial("van")
-  var outgoing = `{"type":"hello","driver":"ann"}` + "\n"
+  var outgoing = hello_message("ann") + "\n"
   while outgoing != "" {
     incoming = write_bytes("van", outgoing, 1s).bytes().utf8_lossy()
     outgoing = ""
@@ -211,7 +209,7 @@ test "reports, their numbers and their dismissal outlast a crash" with scenarios
     if each(true, false) { kill() } else { power_loss() }
     restart()
     expect listed() == ["1 ann s1 delivered"] and hello("van", "ann") == "2: s2"
-    expect say("desk", dismiss_request(2)).contains(`"code":"unknown_report"`)
+    expect is_refused(dismiss_request(2), "unknown_report")
     for _ in 0..2 { dismiss(1) }
 
     if each(true, false) { send_sigterm() } else { power_loss() }
@@ -245,10 +243,7 @@ test "a repeat isn't noted while the report that it repeats is on its way to the
     set_disk_fault(:slow(3s))
     expect report("old", "a", 1, "delivered") == ""
     dial("new")
-    expect say(
-      "new",
-      `{"type":"hello","driver":"ann"}` + "\n" + report_message("a", 1, "delivered"),
-    ) == ""
+    expect say("new", hello_message("ann") + "\n" + report_message("a", 1, "delivered")) == ""
     expect listed() == []
 
     set_disk_fault(:ok)
@@ -276,7 +271,7 @@ test "a dismiss that fails partway is maybe_saved, and can be sent again" with s
     }
 
     main_host().edit_disk(disk => { disk.syncs_before_failure = 1 })
-    expect say("desk", dismiss_request(502)).contains(`"code":"maybe_saved"`)
+    expect is_refused(dismiss_request(502), "maybe_saved")
     expect listed() == ["501 ann 249 delivered", "502 ann 250 delivered"]
 
     main_host().edit_disk(disk => { disk.syncs_before_failure = none })
@@ -289,7 +284,7 @@ test "a dismiss that fails partway is maybe_saved, and can be sent again" with s
 // Reports stop a as delivered on a new connection, and returns whether that was noted.
 fn try_to_report(driver: Str) -> Bool {
   dial(driver)
-  lines = "\{\"type\":\"hello\",\"driver\":\"{driver}\"}\n{report_message("a", 1, "delivered")}"
+  lines = "{hello_message(driver)}\n{report_message("a", 1, "delivered")}"
   say(driver, lines).contains(`"type":"noted"`)
 }
 
@@ -351,8 +346,10 @@ test "a clear that can't be saved says so, and can be sent again" with scenarios
   with_relay(() => {
     finish_three_stops()
     set_disk_fault(:error)
-    expect clear("ann").contains(`"code":"maybe_saved"`)
-    expect clear("ann").contains(`"code":"not_saved"`)  // The store now knows that the disk is bad.
+    expect is_refused(clear_request("ann"), "maybe_saved")
+
+    // The store now knows that the disk is bad.
+    expect is_refused(clear_request("ann"), "not_saved")
     expect record("ann") == before_clearing and heard("ann") == ""
 
     set_disk_fault(:ok)

@@ -3,8 +3,8 @@ import tasks
 import server/scenarios { close, wait, write_bytes, write_bytes_until }
 import ./players {
   ack, add, add_request, all_reports, cancel, describe, dial, dismiss, dismiss_request, heard,
-  hello, is_refused, listed, ok, receipt, record, report, report_message, say, set_out, show,
-  waiting_since, with_relay,
+  hello, is_refused, listed, move_request, receipt, record, report, report_message, say, set_out,
+  show, waiting_since, with_relay,
 }
 
 test "a delivered stop leaves the updates, and its name can be used again after its receipt"
@@ -28,12 +28,9 @@ test "a delivered stop leaves the updates, and its name can be used again after 
     expect first_listing.ends_with(`Z","while_canceling":false}]}`) and listed().size == 1
 
     expect is_refused(add_request("ann", "s1", each("1 Elm St", "9 Ash St")), "already_delivered")
-    expect is_refused(`{"type":"move","driver":"ann","stop":"s1"}`, "unknown_stop")
-    expect is_refused(`{"type":"move","driver":"ann","stop":"s2","before":"s1"}`, "unknown_place")
-    expect is_refused(
-      `{"type":"add","driver":"ann","stop":"s3","address":"Elm","before":"s1"}`,
-      "unknown_place",
-    )
+    expect is_refused(move_request("ann", "s1"), "unknown_stop")
+    expect is_refused(move_request("ann", "s2", before: "s1"), "unknown_place")
+    expect is_refused(add_request("ann", "s3", before: "s1"), "unknown_place")
 
     cancel("ann", "s1")
     expect heard("ann") == "3: s2 -s1/3" and ack("ann", 3) == "" and receipt("ann", "s1", 3) == ""

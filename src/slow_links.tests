@@ -1,6 +1,6 @@
 // Scenes in which an update takes a long time to cross a van's link.
 import server/scenarios { checkpoint, wait, write_bytes }
-import ./players { add, cancel, describe, dial, heard, hello, with_relay }
+import ./players { add, cancel, describe, dial, heard, hello, hello_message, with_relay }
 
 // A link that carries `speed` bytes a second. `queued` is what it has yet to carry.
 type SlowLink { speed: Int, queued: Text = "" }
@@ -29,7 +29,7 @@ test "on a slow link, a cancellation comes straight after the route" with scenar
     plan("ann", 140)
     dial("van")
     var link = SlowLink { speed: 400 }
-    link.send(`{"type":"hello","driver":"ann"}`)
+    link.send(hello_message("ann"))
     expect link.read_line().starts_with("1: s0 s1 ")
     link.send(`{"type":"ack","update":1}`)
 

@@ -3,7 +3,7 @@ import tasks
 import server/scenarios { kill, main_host, power_loss, send_sigterm, set_disk_fault, wait }
 import ./players {
   ack, add, add_request, cancel, cancel_request, clear, cleared, dismiss, dismiss_request, hello,
-  is_refused, ok, receipt, record, report, restart, say, set_out, show, with_relay,
+  is_refused, move_request, ok, receipt, record, report, restart, say, set_out, show, with_relay,
 }
 
 // Lets that many writes, syncs and truncations through, and fails the rest. After just one, a
@@ -73,7 +73,7 @@ fn prepare() {
 fn make(change: Change) {
   _ = match change {
     :add => say("desk", add_request("bob", "e"))
-    :move => say("desk", `{"type":"move","driver":"bob","stop":"b"}`)
+    :move => say("desk", move_request("bob", "b"))
     :cancel => say("desk", cancel_request("bob", "b"))
     :clear => clear("bob")
     :dismiss => say("desk", dismiss_request(1))

@@ -1,8 +1,8 @@
 // Data that older relays saved has to open, with its reports, and its stops have to be reportable.
 import server/scenarios { power_loss }
 import ./players {
-  add, cancel, dismiss, dismiss_request, hello, is_refused, listed, record, report, restart, say,
-  with_relay,
+  add, all_reports, cancel, dismiss, dismiss_request, hello, is_refused, listed, record, report,
+  restart, with_relay,
 }
 
 // The relay wrote these files before it took reports, and the journal's padding has been cut.
@@ -21,7 +21,7 @@ test "an older relay's stops can be reported, even one that's being canceled" wi
     expect record("ann") == "s1:acknowledged s2:canceling" and hello("van", "ann") == "2: s1 -s2/2"
     for stop in ["s1", "s2"] { expect report("van", stop, 1, "delivered") == "recorded" }
     expect listed() == ["1 ann s1 delivered", "2 ann s2 delivered"]
-    reply = say("desk", `{"type":"reports"}`)
+    reply = all_reports()
     expect reply.contains(`"while_canceling":false},{`)
       and reply.ends_with(`"while_canceling":true}]}`)
   })
