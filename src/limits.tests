@@ -1,8 +1,8 @@
 // The limits on what a client may send, and on how long it may stall.
 import server/scenarios { connect_to, wait, write_bytes }
 import ./players {
-  ack, add, add_request, dial, heard, hello, hello_message, is_refused, ok, record, say, watch,
-  with_relay,
+  ack, add, add_request, dial, has_code, heard, hello, hello_message, is_refused, ok, record, say,
+  watch, with_relay,
 }
 
 // Opens the connection "client", at each of the points where the relay waits for a line.
@@ -103,5 +103,18 @@ test "a name may have 64 bytes and an address 500, even if every one is escaped"
       add_request("ann", "a", x.repeat(501)),
     )
     expect is_refused(too_long, "bad_message")
+  })
+}
+
+test "names are compared exactly, and measured in bytes" with scenarios {
+  with_relay(() => {
+    longest = "é".repeat(32)
+    for stop in ["s1", "S1"] { add("ann", stop, "1 Elm St") }
+    add("Ann", "s1", "1 Elm St")
+    add("ann", longest, "1 Elm St")
+    expect record("Ann") == "s1:queued" and hello("van", "ann") == "1: s1 S1 {longest}"
+
+    reply = write_bytes("desk", add_request("ann", "é".repeat(33), "1 Elm St") + "\n", 1s)
+    expect has_code(reply.bytes(), "bad_message") and reply.is_closed()
   })
 }

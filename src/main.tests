@@ -2,9 +2,9 @@
 import tasks
 import server/scenarios { close, move_clock, power_loss, set_disk_fault, start, wait, write_bytes }
 import ./players {
-  ack, add, add_request, addresses, cancel, cancel_request, dial, greet, has_code, heard, hello,
-  hello_message, is_refused, move, ok, open_stalled, receipt, record, restart, say, show, watch,
-  with_relay,
+  ack, add, add_request, addresses, cancel, cancel_request, dial, dismiss_request, greet, has_code,
+  heard, hello, hello_message, is_refused, move, move_request, ok, open_stalled, receipt, record,
+  restart, say, show, watch, with_relay,
 }
 
 // ## Dispatchers
@@ -26,6 +26,24 @@ test "stops can be moved and canceled" with scenarios {
     cancel("ann", "b")
     expect record("ann") == "c:queued a:queued"
     expect is_refused(cancel_request("ann", "b"), "unknown_stop")
+  })
+}
+
+fn refusal(code: Str, message: Str) -> Text {
+  "\{\"type\":\"error\",\"code\":\"{code}\",\"message\":\"{message}\"}"
+}
+
+test "a refusal has a code and a message" with scenarios {
+  with_relay(() => {
+    expect say("desk", dismiss_request(1))
+      == refusal("unknown_report", "no report has had that number yet")
+    add("ann", "s1", "1 Elm St")
+    expect say("desk", add_request("ann", "s1", "1 Elm St"))
+      == refusal("duplicate_stop", "that stop is already on the route")
+    expect say("desk", add_request("ann", "s1", "1 Elm St", before: "s9"))
+      == refusal("unknown_place", "the stop to put it before isn't on the route")
+    expect say("desk", move_request("ann", "s8", before: "s9"))
+      == refusal("unknown_stop", "that stop isn't on the route")
   })
 }
 
@@ -102,6 +120,21 @@ test "changes merge while a van is away, and while its answer is awaited" with s
     for stop in ["a", "e"] { cancel("ann", stop) }
     expect heard("van") == ""
     expect ack("van", 1) == "2: c d f -a/2"
+  })
+}
+
+test "a move has to be acknowledged, unless it changes nothing" with scenarios {
+  with_relay(() => {
+    for stop in ["s1", "s2"] { add("ann", stop, "1 Elm St") }
+    expect hello("van", "ann") == "1: s1 s2" and ack("van", 1) == ""
+
+    move("ann", "s2", before: "s1")
+    expect heard("van") == "2: s2 s1" and record("ann") == "s2:acknowledged s1:acknowledged"
+    expect show("ann").contains(`"settled":false`)
+    expect ack("van", 2) == "" and show("ann").contains(`"settled":true`)
+
+    move("ann", "s1")
+    expect heard("van", 2m) == "" and show("ann").contains(`"settled":true`)
   })
 }
 
@@ -305,6 +338,17 @@ test "--silent-after sets how long a driver may owe an answer" with scenarios {
     add("ann", "a")
     expect alerts(1s * (seconds - 1)) == ""
     expect alerts(2s) == `{"type":"silent","drivers":["ann"]}`
+  })
+}
+
+test "a second watch doesn't repeat the list, and a watcher can still make changes" with scenarios {
+  with_relay(() => {
+    start(addresses + ["--silent-after", "2s"])
+    expect watch("watcher") == ok and say("watcher", add_request("ann", "s1", "1 Elm St")) == ok
+    expect alerts(4s) == `{"type":"silent","drivers":["ann"]}`
+    expect watch("watcher") == ok and alerts(3s) == ""
+    expect say("watcher", cancel_request("ann", "s1")).lines()
+      == [ok, `{"type":"silent","drivers":[]}`]
   })
 }
 

@@ -2,7 +2,7 @@
 import server/scenarios { power_loss }
 import ./players {
   add, all_reports, cancel, dismiss, dismiss_request, hello, is_refused, listed, record, report,
-  restart, with_relay,
+  restart, show, with_relay,
 }
 
 // The relay wrote these files before it took reports, and the journal's padding has been cut.
@@ -15,6 +15,10 @@ const before_reports = embed "../test/before_reports/"
 // and s3, and those reports were dismissed. Then Bob's s1 failed, as report 4, and he acked update
 // 2, which listed s2.
 const counter_as_field = embed "../test/counter_as_field/"
+
+// It wrote these just before its code was split into more modules, and was then killed. Ann acked
+// update 1, which listed s1 and s2, delivered s1, acked update 2 and left. Then s1 was cleared.
+const before_tidying = embed "../test/before_tidying/"
 
 test "an older relay's stops can be reported, even one that's being canceled" with scenarios {
   with_relay(data: before_reports, () => {
@@ -57,5 +61,23 @@ test "an older relay's reports keep their numbers, and the next one follows them
     restart()
     expect hello("van", "bob") == "3:" and report("van", "s2", 2, "delivered") == "recorded"
     expect listed() == ["6 bob s2 delivered"]
+  })
+}
+
+test "a killed relay's data gives the replies that it gave, and what it owed goes out"
+    with scenarios {
+  with_relay(data: before_tidying, () => {
+    expect show("ann")
+      == `{"type":"route","driver":"ann","settled":false,`
+        + `"waiting_since":"2027-01-07T08:11:04.512Z","stops":[`
+        + `{"id":"s1","address":"1 Elm St","status":"canceling"},`
+        + `{"id":"s2","address":"1 Elm St","status":"acknowledged"}]}`
+    expect all_reports()
+      == `{"type":"reports","reports":[{"report":1,"driver":"ann","stop":"s1","address":"1 Elm St",`
+        + `"outcome":"delivered","at":"2027-01-07T08:11:03.911Z","while_canceling":false}]}`
+
+    expect hello("van", "ann") == "3: s2 -s1/3"
+      and report("van", "s2", 3, "delivered") == "recorded"
+    expect listed() == ["1 ann s1 delivered", "2 ann s2 delivered"]
   })
 }
