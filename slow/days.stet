@@ -1,23 +1,21 @@
 // Runs four days of 250 vans on the built relay in 32 MiB, with no restart. Every day's stops have
 // to be accepted.
-import exec
-import io
 import json
 import tasks
-import ../test/support/clients { Client, free_ports, start_relay, stop_relay }
+import ../test/support/clients { Client }
 import ../test/support/driving { clear_route, deliver_route, dismiss, plan_days_route }
+import ../test/support/relays { Relay, memory_limit }
 
 fn run_four_days(do_vans_stay: Bool) {
-  (dispatchers, handhelds) = free_ports()
-  relay = start_relay(dispatchers, handhelds, [exec.EnvVar { name: "STET_MEMORY", value: "32MiB" }])
+  relay = Relay.start(memory: memory_limit)
   drivers = List.filled_by(250, n => "d{n}")
-  var desk = Client.new(dispatchers), reported = 0
+  var desk = Client.new(relay.dispatchers), reported = 0
   for _ in 0..4 {
     for driver in drivers { plan_days_route(edit desk, driver) }
 
     var vans = List<Client>()
     for driver in drivers {
-      var van = deliver_route(handhelds, driver)
+      var van = deliver_route(relay, driver)
       reported += 140
       dismiss(edit desk, reported)
       clear_route(edit desk, edit van, driver)
@@ -33,8 +31,7 @@ fn run_four_days(do_vans_stay: Bool) {
     panic("the last report wasn't number 140,000")
   }
 
-  stop_relay(relay)
-  io.remove_tree("data")
+  relay.stop_and_remove_data()
 }
 
 fn main() {

@@ -1,26 +1,23 @@
 // One van reports its day's route on the built relay, while 1,000 others are connected and idle.
 import json
-import net
 import tasks
-import ../test/support/clients {
-  Client, HungUp, answer, await_settled, free_ports, start_relay, stop_relay, take_update,
-}
+import ../test/support/clients { Client, HungUp, answer, await_settled, take_update }
 import ../test/support/driving { plan_days_route, report_delivered }
+import ../test/support/relays { Relay }
 
-fn set_out(dispatchers: net.Port, handhelds: net.Port, driver: Str) -> Client {
-  var desk = Client.new(dispatchers)
+fn set_out(relay: Relay, driver: Str) -> Client {
+  var desk = Client.new(relay.dispatchers)
   plan_days_route(edit desk, driver)
-  (van, update) = take_update(handhelds, driver)
+  (van, update) = take_update(relay, driver)
   answer(van, update)
   await_settled(edit desk, driver, 140)
   van
 }
 
 fn main() {
-  (dispatchers, handhelds) = free_ports()
-  relay = start_relay(dispatchers, handhelds)
-  var idle = tasks.map_index(1000, max_tasks: 32, n => set_out(dispatchers, handhelds, "d{n}"))
-  var van = set_out(dispatchers, handhelds, "ann"), desk = Client.new(dispatchers)
+  relay = Relay.start()
+  var idle = tasks.map_index(1000, max_tasks: 32, n => set_out(relay, "d{n}"))
+  var van = set_out(relay, "ann"), desk = Client.new(relay.dispatchers)
 
   began_at = Clock.monotonic()
   plan_days_route(edit desk, "bob")
@@ -36,7 +33,7 @@ fn main() {
   numbers = desk.receive().at("reports").items().map(report => report.at("report").int())
   if numbers != List.filled_by(140, n => n + 1) { panic("the reports weren't numbered 1 to 140") }
 
-  stop_relay(relay)
+  relay.stop()
   for edit other in idle {
     _ = other.receive() catch HungUp(_) { continue }
     panic("an idle van was sent something")

@@ -1,15 +1,13 @@
 // Gives the built relay stops until it has no memory for more, and then has vans collect them.
 // Every stop that it accepted has to go out and be confirmed.
-import exec
-import io
-import net
 import tasks
-import ./support/clients { free_ports, settle, start_relay, stop_relay, take_update }
-import ./support/filling { Accepted, Shape, fill_memory, memory_limit }
+import ./support/clients { settle, take_update }
+import ./support/filling { Accepted, Shape, fill_memory }
+import ./support/relays { Relay, memory_limit }
 
 // Takes the route and acknowledges it. This fails only if the link does.
-fn collect(handhelds: net.Port, route: Accepted) {
-  (van, update) = take_update(handhelds, route.driver)
+fn collect(relay: Relay, route: Accepted) {
+  (van, update) = take_update(relay, route.driver)
   if update.at("type").text() != "update" or update.at("stops").items().count() != route.stops {
     panic("{route.driver} didn't get their route")
   }
@@ -18,18 +16,16 @@ fn collect(handhelds: net.Port, route: Accepted) {
 }
 
 fn fill_then_deliver(shape: Shape) {
-  (dispatchers, handhelds) = free_ports()
-  relay = start_relay(dispatchers, handhelds, [exec.EnvVar { name: "STET_MEMORY", value: "32M" }])
-  routes = tasks.map_index(8, n => fill_memory(dispatchers, "desk-{n}", shape)).join([])
+  relay = Relay.start(memory: memory_limit)
+  routes = tasks.map_index(8, n => fill_memory(relay, "desk-{n}", shape)).join([])
   accepted_bytes = routes.sum(route => route.stops) * (64 + shape.address_size)
   if accepted_bytes < memory_limit / 16 { panic("stops were refused far too soon") }
 
   // Vans that all connect at once may lose their links for lack of memory, but not their routes.
-  _ = tasks.map(routes, max_tasks: 32, route => collect(handhelds, route) catch _ {})
-  for route in routes { settle(dispatchers, handhelds, route.driver, route.stops, 0) }
+  _ = tasks.map(routes, max_tasks: 32, route => collect(relay, route) catch _ {})
+  for route in routes { settle(relay, route.driver, route.stops, 0) }
 
-  stop_relay(relay)
-  io.remove_tree("data")
+  relay.stop_and_remove_data()
 }
 
 fn main() {

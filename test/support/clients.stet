@@ -1,11 +1,10 @@
-// Helpers with which scripts start the built relay, and play its clients.
-import exec
+// Helpers with which scripts play the built relay's clients.
 import json
 import net
-import settings
 import streams
 import system
 import tasks
+import ./relays { Relay }
 
 pub type HungUp {}
 
@@ -35,46 +34,9 @@ pub fn about(kind: Str, driver: Str) -> json.Writer {
   json.object().put("type", kind).put("driver", driver)
 }
 
-// The relay's two ports, for dispatchers and for handhelds.
-pub fn free_ports() -> (net.Port, net.Port) {
-  dispatchers = settings.port("PORT") else panic("PORT isn't set")
-  (dispatchers, net.Port.of(Int(dispatchers) + 1) else panic("there's no port after PORT"))
-}
-
-pub fn start_relay(
-  dispatchers: net.Port,
-  handhelds: net.Port,
-  env: List<exec.EnvVar> = [],
-) -> exec.Child {
-  program = Env.get("PROGRAM") else panic("PROGRAM isn't set")
-  command = exec.any_program(program, [
-    "--dispatchers",
-    "127.0.0.1:{dispatchers}",
-    "--handhelds",
-    "127.0.0.1:{handhelds}",
-  ])
-  :started(relay) = exec.start(command, exec.Start {
-    output: :pipe,
-    error: :inherit,
-    settings: env,
-  }) else panic("the relay didn't start")
-
-  output = Exec.stream(relay, :output) else panic("its output is a pipe")
-  var lines = streams.LineReader.new(system.no_limit)
-  for _ in 0..2 {
-    if not output.next_line(edit lines) { panic("the relay didn't listen") }
-  }
-
-  relay
-}
-
-pub fn stop_relay(relay: exec.Child) {
-  if exec.stop(relay, :term, 10s) is not :exited(0) { panic("the relay didn't stop cleanly") }
-}
-
 // Connects, takes one update, and returns the link with the update still unanswered.
-pub fn take_update(handhelds: net.Port, driver: Str) -> (Client, json.Doc) {
-  var van = Client.new(handhelds)
+pub fn take_update(relay: Relay, driver: Str) -> (Client, json.Doc) {
+  var van = Client.new(relay.handhelds)
   van.send(about("hello", driver).finish())
   update = van.receive()
   (van, update)
@@ -103,15 +65,8 @@ pub fn await_settled(edit desk: Client, driver: Str, stops: Int) {
 
 // Answers one update in full, and checks that this settles the route with that many stops,
 // besides the finished ones.
-pub fn settle(
-  dispatchers: net.Port,
-  handhelds: net.Port,
-  driver: Str,
-  stops: Int,
-  cancellations: Int,
-  finished: Int = 0,
-) {
-  (van, update) = take_update(handhelds, driver)
+pub fn settle(relay: Relay, driver: Str, stops: Int, cancellations: Int, finished: Int = 0) {
+  (van, update) = take_update(relay, driver)
   if update.at("type").text() != "update" { panic("{driver} got an error, and no update") }
   if update.at("stops").items().count() != stops
       or update.at("cancellations").items().count() != cancellations {
@@ -119,6 +74,6 @@ pub fn settle(
   }
 
   answer(van, update)
-  var desk = Client.new(dispatchers)
+  var desk = Client.new(relay.dispatchers)
   await_settled(edit desk, driver, stops + finished)
 }

@@ -1,7 +1,7 @@
 // Takes a route through its working day on the built relay.
 import json
-import net
 import ./clients { Client, about, answer, await_settled, take_update }
+import ./relays { Relay }
 
 // Reports the stop, and answers the updates that come before it's noted.
 pub fn report_delivered(edit van: Client, stop: Str, update: Int) {
@@ -17,8 +17,8 @@ pub fn report_delivered(edit van: Client, stop: Str, update: Int) {
 }
 
 // Connects, and reports every stop of the route. Returns the van, which is still connected.
-pub fn deliver_route(handhelds: net.Port, driver: Str) -> Client {
-  (link, update) = take_update(handhelds, driver)
+pub fn deliver_route(relay: Relay, driver: Str) -> Client {
+  (link, update) = take_update(relay, driver)
   if update.at("type").text() != "update" { panic("{driver} got an error, and no update") }
   var van = link
   answer(van, update)

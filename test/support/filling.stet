@@ -1,8 +1,6 @@
 // Fills the built relay's memory with stops.
-import net
 import ./clients { Client, about }
-
-pub const memory_limit = 32 << 20
+import ./relays { Relay, memory_limit }
 
 pub data Shape { stops: Int, address_size: Int, name_size: Int = 64 }
 
@@ -10,8 +8,8 @@ pub data Shape { stops: Int, address_size: Int, name_size: Int = 64 }
 pub data Accepted { driver: Text, stops: Int }
 
 // Plans routes of that shape until a stop is refused.
-pub fn fill_memory(dispatchers: net.Port, prefix: Str, shape: Shape) -> List<Accepted> {
-  var desk = Client.new(dispatchers), routes = List<Accepted>()
+pub fn fill_memory(relay: Relay, prefix: Str, shape: Shape) -> List<Accepted> {
+  var desk = Client.new(relay.dispatchers), routes = List<Accepted>()
   address = "x".repeat(shape.address_size)
   for n in 0..memory_limit / (shape.name_size + shape.address_size) / shape.stops {
     driver = "{prefix}-{n}"

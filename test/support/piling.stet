@@ -1,18 +1,16 @@
 // Piles up reports on a built relay that's full of stops.
-import exec
-import io
 import json
-import net
 import tasks
-import ./clients { Client, about, free_ports, settle, start_relay, stop_relay, take_update }
+import ./clients { Client, about, settle, take_update }
 import ./driving { clear_route, deliver_route, dismiss, plan_days_route }
-import ./filling { Accepted, Shape, fill_memory, memory_limit }
+import ./filling { Accepted, Shape, fill_memory }
+import ./relays { Relay, memory_limit }
 
 // Has the route's stops fail again and again, and returns how many reports there was room for.
-fn pile_up_reports(dispatchers: net.Port, handhelds: net.Port, route: Accepted) -> Int {
-  var desk = Client.new(dispatchers), recorded = 0
+fn pile_up_reports(relay: Relay, route: Accepted) -> Int {
+  var desk = Client.new(relay.dispatchers), recorded = 0
   while recorded < memory_limit / 500 {
-    (link, update) = take_update(handhelds, route.driver)
+    (link, update) = take_update(relay, route.driver)
     var van = link
     for n in 0..route.stops {
       report =
@@ -49,12 +47,12 @@ fn count_reports(edit desk: Client, dismissed: Int) -> Int {
 }
 
 // Takes that many vans through a day. They all stay connected until its end.
-fn work_day(edit desk: Client, handhelds: net.Port, van_count: Int) {
+fn work_day(edit desk: Client, relay: Relay, van_count: Int) {
   drivers = List.filled_by(van_count, n => "d{n}")
   for driver in drivers { plan_days_route(edit desk, driver) }
   var vans = List<Client>()
   for n, driver in drivers {
-    var van = deliver_route(handhelds, driver)
+    var van = deliver_route(relay, driver)
     dismiss(edit desk, (n + 1) * 140)
     clear_route(edit desk, edit van, driver)
     vans.push(van)
@@ -63,31 +61,25 @@ fn work_day(edit desk: Client, handhelds: net.Port, van_count: Int) {
 
 // `earlier_vans` have had a day's work first, which leaves the memory in part-used pages.
 pub fn fill_with_reports_then_deliver(shape: Shape, earlier_vans: Int = 0) {
-  (dispatchers, handhelds) = free_ports()
-  relay = start_relay(dispatchers, handhelds, [exec.EnvVar { name: "STET_MEMORY", value: "32M" }])
-  var desk = Client.new(dispatchers)
-  work_day(edit desk, handhelds, earlier_vans)
+  relay = Relay.start(memory: memory_limit)
+  var desk = Client.new(relay.dispatchers)
+  work_day(edit desk, relay, earlier_vans)
   dismissed = earlier_vans * 140
   unlucky = Accepted { driver: "u".repeat(64), stops: 10 }
   for n in 0..unlucky.stops { add_largest_stop(edit desk, unlucky.driver, n) }
-  routes = tasks.map_index(4, n => fill_memory(dispatchers, "desk-{n}", shape)).join([])
+  routes = tasks.map_index(4, n => fill_memory(relay, "desk-{n}", shape)).join([])
 
-  recorded = pile_up_reports(dispatchers, handhelds, unlucky)
+  recorded = pile_up_reports(relay, unlucky)
   if recorded < if earlier_vans == 0 { 2000 } else { 500 } {
     panic("reports were refused far too soon")
   }
 
-  _ = tasks.map(
-    routes,
-    max_tasks: 8,
-    route => settle(dispatchers, handhelds, route.driver, route.stops, 0),
-  )
+  _ = tasks.map(routes, max_tasks: 8, route => settle(relay, route.driver, route.stops, 0))
 
   if count_reports(edit desk, dismissed) != recorded { panic("the reports weren't all listed") }
   dismiss(edit desk, dismissed + recorded)
   if count_reports(edit desk, dismissed) != 0 { panic("the reports weren't all dismissed") }
-  if pile_up_reports(dispatchers, handhelds, unlucky) < 500 { panic("dismissing made no room") }
+  if pile_up_reports(relay, unlucky) < 500 { panic("dismissing made no room") }
 
-  stop_relay(relay)
-  io.remove_tree("data")
+  relay.stop_and_remove_data()
 }

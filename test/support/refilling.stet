@@ -1,11 +1,9 @@
 // Fills and empties the built relay's memory, day after day.
-import exec
-import io
-import net
 import tasks
-import ./clients { Client, about, free_ports, settle, start_relay, stop_relay, take_update }
+import ./clients { Client, about, settle, take_update }
 import ./driving { clear_route, deliver_route, dismiss }
 import ./filling { Accepted, Shape, fill_memory }
+import ./relays { Relay, memory_limit }
 
 // The ways in which a stop can leave the record.
 pub type Ending = delivered | canceled_unsent | canceled_once_sent
@@ -18,58 +16,50 @@ fn cancel_route(edit desk: Client, route: Accepted, shape: Shape) {
   }
 }
 
-fn empty_route(
-  dispatchers: net.Port,
-  handhelds: net.Port,
-  route: Accepted,
-  shape: Shape,
-  ending: Ending,
-) {
-  var desk = Client.new(dispatchers)
+fn empty_route(relay: Relay, route: Accepted, shape: Shape, ending: Ending) {
+  var desk = Client.new(relay.dispatchers)
   match ending {
     :delivered => {
-      var van = deliver_route(handhelds, route.driver)
+      var van = deliver_route(relay, route.driver)
       clear_route(edit desk, edit van, route.driver)
     }
     :canceled_unsent => cancel_route(edit desk, route, shape)
     :canceled_once_sent => {
-      _ = take_update(handhelds, route.driver)
+      _ = take_update(relay, route.driver)
       cancel_route(edit desk, route, shape)
-      settle(dispatchers, handhelds, route.driver, 0, route.stops)
+      settle(relay, route.driver, 0, route.stops)
     }
   }
 }
 
 // Each day has new drivers, so that the earlier ones have gone for good.
-fn plan_day(dispatchers: net.Port, day: Int, shape: Shape) -> List<Accepted> {
-  tasks.map_index(8, n => fill_memory(dispatchers, "{day}-{n}", shape)).join([])
+fn plan_day(relay: Relay, day: Int, shape: Shape) -> List<Accepted> {
+  tasks.map_index(8, n => fill_memory(relay, "{day}-{n}", shape)).join([])
 }
 
 // Fills the relay with routes of that shape, and again after each of those ways of emptying it.
 // Each time, it has to take four fifths of what it did when fresh, which this returns.
 pub fn check_room_comes_back(shape: Shape, endings: [Ending]) -> Int {
-  (dispatchers, handhelds) = free_ports()
-  relay = start_relay(dispatchers, handhelds, [exec.EnvVar { name: "STET_MEMORY", value: "32M" }])
-  var desk = Client.new(dispatchers), routes = plan_day(dispatchers, 0, shape), reported = 0
+  relay = Relay.start(memory: memory_limit)
+  var desk = Client.new(relay.dispatchers), routes = plan_day(relay, 0, shape), reported = 0
   when_fresh = routes.sum(route => route.stops)
   for day, ending in endings {
     for batch in routes.chunks(vans_at_once) {
-      _ = tasks.map(batch, route => empty_route(dispatchers, handhelds, route, shape, ending))
+      _ = tasks.map(batch, route => empty_route(relay, route, shape, ending))
       if ending is :delivered {
         reported += batch.sum(route => route.stops)
         dismiss(edit desk, reported)
       }
     }
 
-    routes = plan_day(dispatchers, day + 1, shape)
+    routes = plan_day(relay, day + 1, shape)
     accepted = routes.sum(route => route.stops)
     if accepted * 5 < when_fresh * 4 {
       panic("it took {when_fresh} stops when fresh, and {accepted} after they were {ending}")
     }
   }
 
-  for route in routes { settle(dispatchers, handhelds, route.driver, route.stops, 0) }
-  stop_relay(relay)
-  io.remove_tree("data")
+  for route in routes { settle(relay, route.driver, route.stops, 0) }
+  relay.stop_and_remove_data()
   when_fresh
 }
