@@ -2,7 +2,7 @@
 import json
 import tasks
 import ../test/support/clients { Client, HungUp, answer, await_settled, take_update }
-import ../test/support/driving { plan_days_route, report_delivered }
+import ../test/support/driving { expect_recorded, plan_days_route, report }
 import ../test/support/relays { Relay }
 
 fn set_out(relay: Relay, driver: Str) -> Client {
@@ -22,7 +22,7 @@ fn main() {
   began_at = Clock.monotonic()
   plan_days_route(edit desk, "bob")
   added_at = Clock.monotonic()
-  for n in 0..140 { report_delivered(edit van, "s{n}", 1) }
+  for n in 0..140 { expect_recorded(report(edit van, "s{n}", 1, "delivered")) }
   (adds, reports) = (added_at - began_at, Clock.monotonic() - added_at)
 
   // Each report takes three saves: its own, the update that it causes, and that one's ack.
@@ -30,7 +30,7 @@ fn main() {
   if reports > adds * 6 { panic("the reports took too long") }
 
   desk.send(json.object().put("type", "reports").finish())
-  numbers = desk.receive().at("reports").items().map(report => report.at("report").int())
+  numbers = desk.receive().at("reports").items().map(listed => listed.at("report").int())
   if numbers != List.filled_by(140, n => n + 1) { panic("the reports weren't numbered 1 to 140") }
 
   relay.stop()

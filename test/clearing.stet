@@ -1,14 +1,10 @@
 // Clears full routes on the built relay, and the largest one once memory is too short for new
 // stops.
-import json
 import tasks
-import ./support/clients { Client, about, settle, take_update }
-import ./support/filling { Shape, fill_memory }
+import ./support/clients { Client, about, add_request, settle, take_update }
+import ./support/driving { expect_recorded, report }
+import ./support/filling { Shape, fill_memory, plan_route }
 import ./support/relays { Relay, memory_limit }
-
-fn add_request(driver: Str, stop: Str, address: Str = "Elm St") -> Text {
-  about("add", driver).put("stop", stop).put("address", address).finish()
-}
 
 fn expect_refusal(edit desk: Client, request: Str, code: Str) {
   desk.send(request)
@@ -18,12 +14,9 @@ fn expect_refusal(edit desk: Client, request: Str, code: Str) {
 fn deliver(relay: Relay, driver: Str, stops: [Text]) {
   (link, update) = take_update(relay, driver)
   var van = link
+  number = update.at("update").int()
   for stop in stops {
-    report = json.object().put("type", "report").put("stop", stop).put("outcome", "delivered")
-    van.send(report.put("update", update.at("update").int()).finish())
-    var reply = van.receive()
-    while reply.at("type").text() == "update" { reply = van.receive() }
-    if reply.at("result").opt_text() != "recorded" { panic("a report wasn't recorded") }
+    expect_recorded(report(edit van, stop, number, "delivered", answers_updates: false))
   }
 }
 
@@ -51,15 +44,13 @@ fn clear_full_route(relay: Relay) {
   desk.request(add_request("ann", "s1001"))
 }
 
-// Each name and address is as long as it may be.
 fn clear_largest_route_in_full_memory(relay: Relay) {
   var desk = Client.new(relay.dispatchers)
   driver = "d".repeat(64)
-  stops = List.filled_by(1000, n => n.zero_pad(64))
-  for stop in stops { desk.request(add_request(driver, stop, "x".repeat(500))) }
-  deliver(relay, driver, stops)
-  shape = Shape { stops: 10, address_size: 500 }
-  _ = tasks.map_index(8, n => fill_memory(relay, "desk-{n}", shape))
+  largest = Shape.of_largest_stops(1000)
+  plan_route(relay, driver, largest)
+  deliver(relay, driver, List.filled_by(largest.stops, n => largest.stop_name(n)))
+  _ = tasks.map_index(8, n => fill_memory(relay, "desk-{n}", Shape.of_largest_stops(10)))
 
   clear(edit desk, driver, 1000)
   settle(relay, driver, 0, 1000)

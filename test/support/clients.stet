@@ -34,6 +34,14 @@ pub fn about(kind: Str, driver: Str) -> json.Writer {
   json.object().put("type", kind).put("driver", driver)
 }
 
+pub fn add_request(driver: Str, stop: Str, address: Str = "Elm St") -> Text {
+  about("add", driver).put("stop", stop).put("address", address).finish()
+}
+
+pub fn cancel_request(driver: Str, stop: Str) -> Text {
+  about("cancel", driver).put("stop", stop).finish()
+}
+
 // Connects, takes one update, and returns the link with the update still unanswered.
 pub fn take_update(relay: Relay, driver: Str) -> (Client, json.Doc) {
   var van = Client.new(relay.handhelds)

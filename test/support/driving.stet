@@ -1,18 +1,33 @@
 // Takes a route through its working day on the built relay.
 import json
-import ./clients { Client, about, answer, await_settled, take_update }
+import ./clients { Client, about, add_request, answer, await_settled, take_update }
 import ./relays { Relay }
 
-// Reports the stop, and answers the updates that come before it's noted.
-pub fn report_delivered(edit van: Client, stop: Str, update: Int) {
-  report = json.object().put("type", "report").put("stop", stop).put("outcome", "delivered")
-  van.send(report.put("update", update).finish())
-  var reply = van.receive()
-  while reply.at("type").text() == "update" {
-    answer(van, reply)
-    reply = van.receive()
-  }
+// Sends a report, and returns the first reply that isn't an update. The updates that come before
+// that are answered only if `answers_updates`.
+pub fn report(
+  edit van: Client,
+  stop: Str,
+  update: Int,
+  outcome: Str,
+  note: Str? = none,
+  answers_updates: Bool = true,
+) -> json.Doc {
+  fields = json.object()
+    .put("type", "report")
+    .put("stop", stop)
+    .put("update", update)
+    .put("outcome", outcome)
+  van.send(if note is some(text) { fields.put("note", text).finish() } else { fields.finish() })
 
+  loop {
+    reply = van.receive()
+    if reply.at("type").text() != "update" { return reply }
+    if answers_updates { answer(van, reply) }
+  }
+}
+
+pub fn expect_recorded(reply: json.Doc) {
   if reply.at("result").opt_text() != "recorded" { panic("a report wasn't recorded") }
 }
 
@@ -23,7 +38,7 @@ pub fn deliver_route(relay: Relay, driver: Str) -> Client {
   var van = link
   answer(van, update)
   for stop in update.at("stops").items() {
-    report_delivered(edit van, stop.at("id").text(), update.at("update").int())
+    expect_recorded(report(edit van, stop.at("id").text(), update.at("update").int(), "delivered"))
   }
 
   van
@@ -48,7 +63,5 @@ pub fn dismiss(edit desk: Client, through: Int) {
 
 // Adds s0 to s139, with addresses of 40 bytes.
 pub fn plan_days_route(edit desk: Client, driver: Str) {
-  for n in 0..140 {
-    desk.request(about("add", driver).put("stop", "s{n}").put("address", "x".repeat(40)).finish())
-  }
+  for n in 0..140 { desk.request(add_request(driver, "s{n}", "x".repeat(40))) }
 }

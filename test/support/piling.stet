@@ -1,39 +1,33 @@
 // Piles up reports on a built relay that's full of stops.
 import json
 import tasks
-import ./clients { Client, about, settle, take_update }
-import ./driving { clear_route, deliver_route, dismiss, plan_days_route }
-import ./filling { Accepted, Shape, fill_memory }
+import ./clients { Client, settle, take_update }
+import ./driving { clear_route, deliver_route, dismiss, expect_recorded, plan_days_route, report }
+import ./filling { Shape, fill_memory, plan_route }
 import ./relays { Relay, memory_limit }
 
-// Has the route's stops fail again and again, and returns how many reports there was room for.
-fn pile_up_reports(relay: Relay, route: Accepted) -> Int {
+const unlucky_route = Shape.of_largest_stops(10)
+
+// Has the stops of that driver's `unlucky_route` fail again and again, and returns how many reports
+// there was room for.
+fn pile_up_reports(relay: Relay, driver: Str) -> Int {
   var desk = Client.new(relay.dispatchers), recorded = 0
+  note = "x".repeat(200)
   while recorded < memory_limit / 500 {
-    (link, update) = take_update(relay, route.driver)
+    (link, update) = take_update(relay, driver)
     var van = link
-    for n in 0..route.stops {
-      report =
-        json.object().put("type", "report").put("stop", n.zero_pad(64)).put("outcome", "failed")
-      van.send(
-        report.put("update", update.at("update").int()).put("note", "x".repeat(200)).finish()
-      )
-      var reply = van.receive()
-      while reply.at("type").text() == "update" { reply = van.receive() }
+    number = update.at("update").int()
+    for n in 0..unlucky_route.stops {
+      stop = unlucky_route.stop_name(n)
+      reply = report(edit van, stop, number, "failed", note, answers_updates: false)
       if reply.at("code").opt_text() == "try_later" { return recorded }
-      if reply.at("result").text() != "recorded" { panic("a report wasn't recorded") }
+      expect_recorded(reply)
       recorded += 1
-      add_largest_stop(edit desk, route.driver, n)
+      desk.request(unlucky_route.add_stop_request(driver, n))
     }
   }
 
   panic("the reports never ended")
-}
-
-fn add_largest_stop(edit desk: Client, driver: Str, n: Int) {
-  desk.request(
-    about("add", driver).put("stop", n.zero_pad(64)).put("address", "x".repeat(500)).finish()
-  )
 }
 
 fn count_reports(edit desk: Client, dismissed: Int) -> Int {
@@ -65,8 +59,8 @@ pub fn fill_with_reports_then_deliver(shape: Shape, earlier_vans: Int = 0) {
   var desk = Client.new(relay.dispatchers)
   work_day(edit desk, relay, earlier_vans)
   dismissed = earlier_vans * 140
-  unlucky = Accepted { driver: "u".repeat(64), stops: 10 }
-  for n in 0..unlucky.stops { add_largest_stop(edit desk, unlucky.driver, n) }
+  unlucky = "u".repeat(64)
+  plan_route(relay, unlucky, unlucky_route)
   routes = tasks.map_index(4, n => fill_memory(relay, "desk-{n}", shape)).join([])
 
   recorded = pile_up_reports(relay, unlucky)

@@ -1,6 +1,6 @@
 // Fills and empties the built relay's memory, day after day.
 import tasks
-import ./clients { Client, about, settle, take_update }
+import ./clients { Client, cancel_request, settle, take_update }
 import ./driving { clear_route, deliver_route, dismiss }
 import ./filling { Accepted, Shape, fill_memory }
 import ./relays { Relay, memory_limit }
@@ -12,7 +12,7 @@ const vans_at_once = 8
 
 fn cancel_route(edit desk: Client, route: Accepted, shape: Shape) {
   for n in 0..route.stops {
-    desk.request(about("cancel", route.driver).put("stop", n.zero_pad(shape.name_size)).finish())
+    desk.request(cancel_request(route.driver, shape.stop_name(n)))
   }
 }
 
