@@ -5,6 +5,7 @@ import net
 import settings
 import streams
 import system
+import unix
 
 // In bytes. Scripts that fill the relay's memory give it this much.
 pub const memory_limit = 32 << 20
@@ -15,24 +16,37 @@ pub type Relay {
   process: exec.Child,
 }
 
-// Returns once the relay is listening. `memory` is its limit in bytes, if it's to have one.
-pub fn Relay.start(memory: Int? = none) -> Relay {
-  dispatchers = settings.port("PORT") else panic("PORT isn't set")
-  handhelds = net.Port.of(Int(dispatchers) + 1) else panic("there's no port after PORT")
+// The script's first free port, or with an offset, one of those after it.
+pub fn free_port(offset: Int) -> net.Port {
+  first = settings.port("PORT") else panic("PORT isn't set")
+  net.Port.of(Int(first) + offset) else panic("there aren't enough ports after PORT")
+}
+
+pub fn command(
+  dispatchers: net.Port,
+  handhelds: net.Port,
+  options: List<Text> = [],
+) -> exec.Command {
   program = Env.get("PROGRAM") else panic("PROGRAM isn't set")
-  command = exec.any_program(program, [
+  addresses: List<Text> = [
     "--dispatchers",
     "127.0.0.1:{dispatchers}",
     "--handhelds",
     "127.0.0.1:{handhelds}",
-  ])
+  ]
+  exec.any_program(program, addresses + options)
+}
 
-  var options = exec.Start { output: :pipe, error: :inherit }
+// Returns once the relay is listening. `memory` is its limit in bytes, if it's to have one.
+pub fn Relay.start(memory: Int? = none, log: exec.Stdio = :inherit) -> Relay {
+  (dispatchers, handhelds) = (free_port(0), free_port(1))
+  var options = exec.Start { output: :pipe, error: log }
   if memory is some(bytes) {
     options.settings.push(exec.EnvVar { name: "STET_MEMORY", value: system.any_setting("{bytes}") })
   }
 
-  :started(process) = exec.start(command, options) else panic("the relay didn't start")
+  :started(process) =
+    exec.start(command(dispatchers, handhelds), options) else panic("the relay didn't start")
   output = Exec.stream(process, :output) else panic("its output is a pipe")
   var lines = streams.LineReader.new(system.no_limit)
   for _ in 0..2 {
@@ -42,8 +56,8 @@ pub fn Relay.start(memory: Int? = none) -> Relay {
   Relay { dispatchers, handhelds, process }
 }
 
-pub fn Relay.stop(self) {
-  if exec.stop(@process, :term, 10s) is not :exited(0) { panic("the relay didn't stop cleanly") }
+pub fn Relay.stop(self, signal: unix.SignalKind = :term) {
+  if exec.stop(@process, signal, 10s) is not :exited(0) { panic("the relay didn't stop cleanly") }
 }
 
 // The next relay then starts afresh.
