@@ -5,8 +5,9 @@ import json { Json }
 import tasks
 import server/listener
 import ./doubts { Doubts }
+import ./messages { Address, Name, Stop }
 import ./reports { Ledger, Numbered }
-import ./routes { Address, Name, Refusal, Route, Status, Stop }
+import ./routes { Refusal, Route, Status }
 import ./state { Driver, change_route, database, dismiss_reports }
 import ./wire
 

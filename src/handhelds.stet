@@ -4,8 +4,9 @@ import error
 import json { Json }
 import server/listener
 import ./links { Links }
+import ./messages { Cancellation, Name, Outcome, Report, Update, Verdict }
 import ./pacing { Pacer }
-import ./routes { Cancellation, Name, Outcome, Report, Route, Update, Verdict }
+import ./routes { Route }
 import ./state { change_route, database, record_report }
 import ./wire
 

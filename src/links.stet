@@ -1,7 +1,7 @@
 // Keeps each driver to one connection. A dropped link can look open for a long time, so the newest
 // connection wins. That's the one that was opened last, since an older one's hello may come later.
 import tasks
-import ./routes { Name }
+import ./messages { Name }
 
 const reconnected = tasks.Notify.new()
 

@@ -11,6 +11,7 @@ import ./dispatchers
 import ./doubts { Doubts }
 import ./handhelds
 import ./links { Links }
+import ./messages { Update }
 import ./reports { Ledger }
 import ./routes { Route }
 import ./state { database }
@@ -76,7 +77,7 @@ claim never uses Route.accept_report except [state.record_report]
 // An update is sent only once the change that issued it is on disk.
 claim before wire.send<handhelds.Notice>(_, notice) inside handhelds.serve {
   if notice is :update(update) {
-    last state.change_route<routes.Update> returned saved and saved == update
+    last state.change_route<Update> returned saved and saved == update
   }
 }
 

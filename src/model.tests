@@ -1,9 +1,8 @@
 // Plays a dispatcher, a bad link and a handheld against one Route, its Pacer and the wait behind
 // reports of silence, and compares them with a plain model of the spec.
+import ./messages { Address, Cancellation, Name, Outcome, Report, Stop, Update, Verdict }
 import ./pacing { Pacer }
-import ./routes {
-  Address, Cancellation, Name, Outcome, Report, Route, Status, Stop, Update, Verdict,
-}
+import ./routes { Route, Status }
 import ./silence
 
 const retry_delays = [5s, 10s, 20s, 40s, 1m]

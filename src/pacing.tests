@@ -1,4 +1,4 @@
-import ./routes { Stop }
+import ./messages { Stop }
 
 // Sends each update as soon as it's due, and returns the seconds that it waited before each.
 fn waits_between_sends(

@@ -2,8 +2,9 @@
 import format { Flat }
 import json { Json }
 import server/store
+import ./messages { Address, Name, Note, Outcome, Report }
 import ./room
-import ./routes { Address, Entry, Name, Note, Outcome, Refusal, Report }
+import ./routes { Entry, Refusal }
 
 const page_size = 500
 

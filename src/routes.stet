@@ -5,30 +5,11 @@
 // up for the ones that were lost before it.
 //
 // A stop is finished once its driver has reported it. It stays on the record, but isn't planned.
-import json { Json }
 import server/store
+import ./messages { Address, Cancellation, Name, Outcome, Report, Stop, Update, Verdict }
 
-// These sizes are far beyond a day's work for a van. The spec gives none.
+// This is far beyond a day's work for a van. The spec gives no limit.
 pub const max_stops = 1000
-
-pub type Name = Text where 1 <= it.size <= 64
-pub type Address = Text where 1 <= it.size <= 500
-pub type Note = Text where 1 <= it.size <= 200
-
-pub data Stop is Json { id: Name, address: Address }
-
-// A cancellation has the number of the first update that carries it, and its receipt repeats that.
-pub data Cancellation is Json { stop: Name, cancellation: Int }
-
-pub data Update is Json { update: Int, stops: List<Stop>, cancellations: List<Cancellation> }
-
-pub type Outcome = delivered | failed
-
-// What a driver says became of a stop. `update` is the latest in which the handheld saw the stop.
-pub data Report is Json { stop: Name, update: Int, outcome: Outcome, note: Note? = none }
-
-// What the relay made of a report. Only one that's `recorded` changes anything.
-pub type Verdict = unknown | repeat | recorded
 
 // A stop is `restored` if it was added again after it failed, or while its cancellation had no
 // receipt. Unlike one that was just `added`, the driver may have it from before.

@@ -1,5 +1,5 @@
 // A rule that allowed too much would be proved too, so these try each rule on bad changes.
-import ./routes { Address, Cancellation, Outcome, Report, Stop }
+import ./messages { Address, Cancellation, Outcome, Report, Stop }
 
 fn queued(address: Address = "Elm") -> Route {
   var route = Route.new()

@@ -1,4 +1,4 @@
-import ./routes { Cancellation, Name, Stop }
+import ./messages { Cancellation, Name, Stop }
 
 const long_ago = Moment.epoch()
 const now = Moment.from_seconds(1000)

@@ -5,9 +5,10 @@ import server/rules
 import server/saved_state
 import server/store
 import ./doubts { Doubts }
+import ./messages { Name, Report, Verdict }
 import ./reports { Ledger, Recorded }
 import ./room { Load }
-import ./routes { Name, Refusal, Report, Route, Verdict }
+import ./routes { Refusal, Route }
 import ./saved_rules
 import ./silence
 
