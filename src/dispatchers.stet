@@ -6,7 +6,7 @@ import tasks
 import server/listener
 import ./doubts { Doubts }
 import ./messages { Address, Name, Stop }
-import ./reports { Ledger, Numbered }
+import ./reports { Ledger, Numbered, UnknownReport }
 import ./routes { Refusal, Route, Status }
 import ./state { Driver, change_route, database, dismiss_reports }
 import ./wire
@@ -104,6 +104,10 @@ fn respond(request: Request) -> Reply {
   carry_out(request) catch e {
     match e {
       Refusal(refusal) => :error(wire.Problem { code: refusal.name, message: refusal.message })
+      UnknownReport(_) => :error(wire.Problem {
+        code: "unknown_report",
+        message: "no report has had that number yet",
+      })
       error.Error(failure) => {
         Log.line("can't save a dispatcher's change: {failure}")
         :error(storage_problem(failure))

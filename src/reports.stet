@@ -4,7 +4,7 @@ import json { Json }
 import server/store
 import ./messages { Address, Name, Note, Outcome, Report }
 import ./room
-import ./routes { Entry, Refusal }
+import ./routes { Entry }
 
 const page_size = 500
 
@@ -32,6 +32,9 @@ pub fn Recorded.new(driver: Name, report: Report, entry: Entry, at: Moment) -> R
 }
 
 pub data Numbered is Json { report: Int, recorded: Flat<Recorded> }
+
+// A dispatcher named a number that no report has had yet.
+pub type UnknownReport {}
 
 // Every report is under the key 0, so that the store keeps their total.
 data ReportIndexes { sizes: store.Index<Int> }
@@ -90,7 +93,7 @@ pub fn Ledger.dismiss_page(edit self, through: Int) -> Bool {
       or (succeeds and number <= through and @saved(number) is none)
   }
 
-  if through > @read_latest() { fail Refusal.unknown_report }
+  if through > @read_latest() { fail UnknownReport {} }
   for number in @rows.all().through(through).limit(page_size).keys() { @rows.remove(number) }
   not @rows.all().through(through).limit(1).keys().is_empty()
 }

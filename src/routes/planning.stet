@@ -1,7 +1,7 @@
 // The dispatchers' changes to a route: add, move, cancel and clear.
 part of routes
 
-// Why a dispatcher's change wasn't made.
+// Why a dispatcher's change to a route wasn't made.
 pub table Refusal   | message: Str {
   duplicate_stop    | "that stop is already on the route"
   still_canceling   | "a stop with that name and another address is still being canceled"
@@ -9,7 +9,6 @@ pub table Refusal   | message: Str {
   unknown_stop      | "that stop isn't on the route"
   unknown_place     | "the stop to put it before isn't on the route"
   route_full        | "the route has no room for another stop"
-  unknown_report    | "no report has had that number yet"
 }
 
 spec fn Route.plans(self, id: Name) -> Bool {
