@@ -155,6 +155,9 @@ pub fn Route.new() -> Route { Route {} }
 fn Entry.is_planned(self) -> Bool { @change is not :canceled and @outcome is none }
 
 pub fn Route.status_of(self, entry: Entry) -> Status {
+  // `clear` goes by this, so it can't take a stop that's still to be made, or one that failed.
+  claim if result == :delivered { entry.outcome is some(:delivered) }
+
   if entry.change is :canceled { return :canceling }
   if entry.outcome is some(:delivered) { return :delivered }
   if entry.outcome is some(:failed) { return :failed }

@@ -10,19 +10,24 @@ fn Route.cancellations(self) -> List<Cancellation> {
 
 // Returns the update to send, and from now on counts it as sent. So save the route before sending.
 pub fn Route.issue_update(edit self) -> Update {
-  // One update has every planned stop and every cancellation that lacks a receipt.
+  // It lists just the planned stops, in their order.
+  claim result.stops == @plan()
+
+  // It has every cancellation that lacks a receipt.
   claim every entry in @entries {
     if entry.change == :canceled {
       any sent in result.cancellations {
         sent.stop == entry.stop.id and sent.cancellation == entry.update
       }
-    } else {
-      result.stops.has(entry.stop) == (entry.outcome is none)
     }
   }
 
-  // It lists just the planned stops, in their order.
-  claim result.stops == @plan()
+  // It cancels only what the record does, so never a planned stop, or one that vanished.
+  claim every sent in result.cancellations {
+    any entry in @entries {
+      entry.change == :canceled and entry.stop.id == sent.stop and entry.update == sent.cancellation
+    }
+  }
 
   claim @entries == old @entries
 
@@ -41,22 +46,6 @@ pub fn Route.issue_update(edit self) -> Update {
 
   // The driver is told of no stop without the record saying so.
   claim every stop in result.stops { @holds_as_sent(stop) }
-
-  // It cancels only what the record does, so the driver never hears of a stop that vanished.
-  claim every sent in result.cancellations {
-    any entry in @entries {
-      entry.stop.id == sent.stop and entry.update == sent.cancellation
-    }
-  }
-
-  // It never lists a canceled stop, or cancels a planned one.
-  claim every entry in @entries {
-    if entry.change == :canceled {
-      every stop in result.stops { stop.id != entry.stop.id }
-    } else {
-      every sent in result.cancellations { sent.stop != entry.stop.id }
-    }
-  }
 
   if @has_unsent_changes() {
     @sent += 1

@@ -190,9 +190,6 @@ pub fn Route.clear(edit self) -> Int {
     }
   }
 
-  // A driver never loses a stop that's still to be made, or a dispatcher one that failed.
-  claim every was in old @entries { was.outcome is some(:delivered) or @entries.has(was) }
-
   count = @entries.count(entry => entry.can_be_cleared())
   update = @sent + 1
   for edit entry in @entries {
