@@ -149,7 +149,7 @@ fn carry_out(request: Request) -> Reply {
 
   claim before Route.cancel(_, id) { request is :cancel(given) and id == given.stop }
   claim before Route.clear(_) { request is :clear(_) }
-  claim before Ledger.dismiss_page(_, number) {
+  claim before Ledger.discard_oldest(_, number) {
     request is :dismiss(given) and number == given.through
   }
 

@@ -69,7 +69,7 @@ claim never uses Route.acknowledge except [handhelds.record_answer]
 
 // Only a handheld can report a stop, and only a dispatcher can dismiss the report.
 claim never uses Route.accept_report except [handhelds.record_answer]
-claim never uses Ledger.dismiss_page except [dispatchers.carry_out]
+claim never uses Ledger.discard_oldest except [dispatchers.carry_out]
 
 // No stop is finished without its report being saved.
 claim never uses Route.accept_report except [state.record_report]

@@ -70,8 +70,6 @@ pub fn Ledger.append(edit self, take recorded: Recorded) {
   @rows.insert(number, recorded)
 }
 
-pub fn Ledger.count(self) -> Size { @rows.size() }
-
 pub fn Ledger.has_full_page(self) -> Bool { @rows.size() >= page_size }
 
 // The memory that the reports take, in bytes.
@@ -85,8 +83,11 @@ pub fn Ledger.page_after(self, after: Int) -> List<Numbered> {
     .map(((report, recorded)) => Numbered { report, recorded: Flat(recorded) })
 }
 
-// Discards the oldest reports up to that number, a page at most. Returns whether more are left.
-pub fn Ledger.dismiss_page(edit self, through: Int) -> Bool {
+// How many reports were discarded, and whether more are left up to the number that was given.
+pub data Discarded { count: Size, has_more: Bool }
+
+// Discards the oldest reports up to that number, a page at most.
+pub fn Ledger.discard_oldest(edit self, through: Int) -> Discarded {
   claim fails == (through > @latest()) and @latest() == (old self).latest()
   claim every number: Int {
     @saved(number) == (old self).saved(number)
@@ -94,6 +95,8 @@ pub fn Ledger.dismiss_page(edit self, through: Int) -> Bool {
   }
 
   if through > @read_latest() { fail UnknownReport {} }
-  for number in @rows.all().through(through).limit(page_size).keys() { @rows.remove(number) }
-  not @rows.all().through(through).limit(1).keys().is_empty()
+  numbers = @rows.all().through(through).limit(page_size).keys()
+  for number in numbers { @rows.remove(number) }
+  has_more = not @rows.all().through(through).limit(1).keys().is_empty()
+  Discarded { count: numbers.size, has_more }
 }

@@ -6,7 +6,7 @@ import server/saved_state
 import server/store
 import ./doubts { Doubts }
 import ./messages { Name, Report, Verdict }
-import ./reports { Ledger, Recorded }
+import ./reports { Discarded, Ledger, Recorded }
 import ./room { Load }
 import ./routes { Refusal, Route }
 import ./saved_rules
@@ -124,19 +124,23 @@ fn State.set_route(edit self, driver: Name, take route: Route, now: Moment) {
   @drivers.put(driver, Driver { route, waiting_since })
 }
 
+// What a change returns to its caller, and whether it edited the state. If it didn't, nothing is
+// written to the disk.
+data Effect<T> { outcome: T, has_edited: Bool }
+
 // Makes one change to the store, and keeps track of whether a restart could differ from what's
-// shown. `change` returns its outcome, and whether it edited anything.
-inline fn save<T: Copy + Owned, E: Copy + Owned>(change: saved_state.Edit<State, (T, Bool), E>) -> T
+// shown.
+inline fn save<T: Copy + Owned, E: Copy + Owned>(change: saved_state.Edit<State, Effect<T>, E>) -> T
     fails E | error.Error {
   // A doubt that's raised from now on may be about a change that comes after this one.
   earlier = Doubts.count()
-  (outcome, has_written) = database.change(rules.no_caller(), change) catch error.Error(failure) {
+  effect = database.change(rules.no_caller(), change) catch error.Error(failure) {
     if not failure.had_no_effect() { Doubts.raise() }
     fail failure
   }
 
-  if has_written { Doubts.settle(earlier) }
-  outcome
+  if effect.has_edited { Doubts.settle(earlier) }
+  effect.outcome
 }
 
 // This is a function of its own so that a claim can name what `apply` did.
@@ -170,8 +174,8 @@ pub fn change_route<T: Copy + Owned, E: Copy + Owned>(
 
     before = state.route(driver)
     (route, outcome) = edited(before, apply)
-    has_changed = route != before
-    if has_changed {
+    has_edited = route != before
+    if has_edited {
       // When room is short, new stops are refused first, and the store's reserve goes to the rest.
       if route.entries.size <= before.entries.size {
         tx.allow_when_full()
@@ -182,7 +186,7 @@ pub fn change_route<T: Copy + Owned, E: Copy + Owned>(
       state.set_route(driver, route, tx.now)
     }
 
-    (outcome, has_changed)
+    Effect { outcome, has_edited }
   })
 }
 
@@ -210,11 +214,11 @@ pub fn record_report(driver: Name, report: Report) -> Verdict {
   save((state, tx) => {
     claim state.drivers.differs_only_at(old state.drivers, driver)
     claim if succeeds {
-      last Route.accept_report(_, report) returned given and given == result.0
+      last Route.accept_report(_, report) returned given and given == result.outcome
     }
 
     // A recorded report finishes its stop and is saved once. No other changes anything.
-    claim if succeeds and result.0 == :recorded {
+    claim if succeeds and result.outcome == :recorded {
       state.reports.latest() == (old state).reports.latest() + 1
         and state.ends_with_report(driver, report)
     } else {
@@ -241,30 +245,31 @@ pub fn record_report(driver: Name, report: Report) -> Verdict {
       state.set_route(driver, route, tx.now)
     }
 
-    (verdict, verdict is :recorded)
+    Effect { outcome: verdict, has_edited: verdict is :recorded }
   })
 }
 
-fn dismiss_page(through: Int) -> Bool {
+fn dismiss_page(through: Int) -> Discarded {
   claim if succeeds { saved_state.Database.change returned _ }
 
   save((state, tx) => {
     claim identical(state.drivers, old state.drivers)
 
     tx.allow_when_full()
-    listed = state.reports.count()
-    has_more = state.reports.dismiss_page(through)
-    (has_more, state.reports.count() < listed)
+    discarded = state.reports.discard_oldest(through)
+    Effect { outcome: discarded, has_edited: discarded.count > 0 }
   })
 }
 
 // Discards the reports up to that number, and returns once that's on disk. Each page is a change of
 // its own, so a long backlog holds up nobody, and needs little memory.
 pub fn dismiss_reports(through: Int) {
-  claim if succeeds { last dismiss_page(through) returned false }
+  claim if succeeds {
+    last dismiss_page(through) returned discarded and not discarded.has_more
+  }
 
-  var has_more = dismiss_page(through)
-  while has_more {
-    has_more = dismiss_page(through) catch error.Error(failure) { fail failure.as_partly_done() }
+  var page = dismiss_page(through)
+  while page.has_more {
+    page = dismiss_page(through) catch error.Error(failure) { fail failure.as_partly_done() }
   }
 }
