@@ -48,14 +48,12 @@ claim before state.State.set_route(saved, driver, route, _) inside state.change_
   }
 }
 
-claim never uses saved_state.Database.change except [
-  state.change_route,
-  state.record_report,
-  state.dismiss_page,
-]
-
-// No change can fail without `show` being told that it may have been saved.
+// Every change to the store goes through `save`. That `save` then makes `show` uncertain when it
+// should is only tested.
 claim never uses saved_state.Database.change except [state.save]
+
+// Only these three save anything, and each has claims about what it may change.
+claim never uses state.save except [state.change_route, state.record_report, state.dismiss_page]
 
 // Only a dispatcher's request can change what's planned.
 claim never uses Route.add except [dispatchers.carry_out]

@@ -12,8 +12,14 @@ import ./routes { Refusal, Route }
 import ./saved_rules
 import ./silence
 
-// A change's time stands still while the machine's clock is set back by up to this much.
+// How far in the future a wait may begin before its driver counts as silent, because the clock has
+// been set back. A new wait can lead by this much, since the store keeps a change's time from going
+// back with the clock by up to a minute.
 const max_clock_lead = 1m
+
+// The store fails with this same status, HTTP's "Insufficient Storage", when it's full. It counts
+// as having had no effect, so a dispatcher gets `not_saved`, and no doubt is raised.
+const insufficient_storage = 507
 
 pub data Driver { route: Route = Route.new(), waiting_since: Moment? = none }
 
@@ -139,7 +145,7 @@ inline fn save<T: Copy + Owned, E: Copy + Owned>(change: saved_state.Edit<State,
     fail failure
   }
 
-  if effect.has_edited { Doubts.settle(earlier) }
+  if effect.has_edited { Doubts.resolve(earlier) }
   effect.outcome
 }
 
@@ -180,7 +186,10 @@ pub fn change_route<T: Copy + Owned, E: Copy + Owned>(
       if route.entries.size <= before.entries.size {
         tx.allow_when_full()
       } else if not state.load().has_room_for_stops(memory) {
-        fail error.new(507, "the memory that's left is kept for sending what's owed")
+        fail error.new(
+          insufficient_storage,
+          "the memory that's left is kept for sending what's owed",
+        )
       }
 
       state.set_route(driver, route, tx.now)
@@ -236,7 +245,10 @@ pub fn record_report(driver: Name, report: Report) -> Verdict {
     if verdict is :recorded {
       // One page is always allowed, so dismissing helps whatever else has taken the room.
       if state.reports.has_full_page() and not state.load().has_room_for_reports(memory) {
-        fail error.new(507, "there's no memory for more reports until some are dismissed")
+        fail error.new(
+          insufficient_storage,
+          "there's no memory for more reports until some are dismissed",
+        )
       }
 
       tx.allow_when_full()
