@@ -31,6 +31,10 @@ pub fn Recorded.new(driver: Name, report: Report, entry: Entry, at: Moment) -> R
   }
 }
 
+fn Recorded.text_size(self) -> Size {
+  @driver.size + @stop.size + @address.size + (@note?.size else 0)
+}
+
 pub data Numbered is Json { report: Int, recorded: Flat<Recorded> }
 
 // A dispatcher named a number that no report has had yet.
@@ -41,7 +45,7 @@ data ReportIndexes { sizes: store.Index<Int> }
 
 ReportIndexes is store.Indexes<Int, Recorded> {
   fn add_keys(edit self, _number: Int, recorded: Recorded) {
-    @sizes.add_amount(0, room.report_size(recorded))
+    @sizes.add_amount(0, room.report_size(recorded.text_size()))
   }
 }
 

@@ -185,7 +185,7 @@ pub fn change_route<T: Copy + Owned, E: Copy + Owned>(
       // When room is short, new stops are refused first, and the store's reserve goes to the rest.
       if route.entries.size <= before.entries.size {
         tx.allow_when_full()
-      } else if not state.load().has_room_for_stops(memory) {
+      } else if not state.load().has_room_for(:stops, memory) {
         fail error.new(
           insufficient_storage,
           "the memory that's left is kept for sending what's owed",
@@ -244,7 +244,7 @@ pub fn record_report(driver: Name, report: Report) -> Verdict {
     verdict = route.accept_report(report)
     if verdict is :recorded {
       // One page is always allowed, so dismissing helps whatever else has taken the room.
-      if state.reports.has_full_page() and not state.load().has_room_for_reports(memory) {
+      if state.reports.has_full_page() and not state.load().has_room_for(:reports, memory) {
         fail error.new(
           insufficient_storage,
           "there's no memory for more reports until some are dismissed",
