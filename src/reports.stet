@@ -40,44 +40,49 @@ pub data Numbered is Json { report: Int, recorded: Flat<Recorded> }
 // A dispatcher named a number that no report has had yet.
 pub type UnknownReport {}
 
-// Every report is under the key 0, so that the store keeps their total.
+// `sizes` has every report under this one key, so that the store keeps their total.
+const all_reports = 0
+
 data ReportIndexes { sizes: store.Index<Int> }
 
 ReportIndexes is store.Indexes<Int, Recorded> {
   fn add_keys(edit self, _number: Int, recorded: Recorded) {
-    @sizes.add_amount(0, room.report_size(recorded.text_size()))
+    @sizes.add_amount(all_reports, room.report_size(recorded.text_size()))
   }
 }
 
+// The key of the counter's one row. It's in saved data, so it can't change.
+const latest_key = 0
+
 pub type Ledger {
   rows: store.Table<Int, Recorded, store.InMemory, ReportIndexes> = store.Table(),
-  counter: store.Table<Int, Size> = store.Table(),  // Its one row, 0, is the latest number given.
-  older_latest: Size = 0,  // where older relays kept that, which counts until there's such a row
+  counter: store.Table<Int, Size> = store.Table(),  // the latest number that was given
+  older_latest: Size = 0,  // where older relays kept that, which counts until `counter` has a row
 }
 
 pub Ledger is store.Tables { older_latest as "latest" }
 
 pub fn Ledger.new() -> Ledger { Ledger {} }
 
-pub spec fn Ledger.latest(self) -> Size { @counter.row(0) else @older_latest }
+pub spec fn Ledger.latest(self) -> Size { @counter.row(latest_key) else @older_latest }
 
 pub spec fn Ledger.saved(self, number: Int) -> Recorded? { @rows.row(number) }
 
-fn Ledger.read_latest(self) -> Size { @counter.get(0) else @older_latest }
+fn Ledger.read_latest(self) -> Size { @counter.get(latest_key) else @older_latest }
 
 pub fn Ledger.append(edit self, take recorded: Recorded) {
   claim @latest() == (old self).latest() + 1 and @saved(@latest()) == old recorded
   claim (old self).saved(@latest()) is none and @rows.differs_only_at(old @rows, @latest())
 
   number = @read_latest() + 1
-  @counter.put(0, number)
+  @counter.put(latest_key, number)
   @rows.insert(number, recorded)
 }
 
 pub fn Ledger.has_full_page(self) -> Bool { @rows.size() >= page_size }
 
 // The memory that the reports take, in bytes.
-pub fn Ledger.total_size(self) -> Size { @rows.sum_by(it => it.sizes, 0) }
+pub fn Ledger.total_size(self) -> Size { @rows.sum_by(it => it.sizes, all_reports) }
 
 pub fn Ledger.page_after(self, after: Int) -> List<Numbered> {
   @rows.all()

@@ -23,14 +23,16 @@ const insufficient_storage = 507
 
 pub data Driver { route: Route = Route.new(), waiting_since: Moment? = none }
 
-// `sizes` has the routes that have stops, all under the key 0, so that the store keeps their total.
+// `sizes` has every route that has stops under this one key, so that the store keeps their total.
+const routes_with_stops = 0
+
 data DriverIndexes { waiting_since: store.Index<Moment>, sizes: store.Index<Int> }
 
 DriverIndexes is store.Indexes<Text, Driver> {
   fn add_keys(edit self, name: Text, driver: Driver) {
     if driver.waiting_since is some(since) { @waiting_since.add(since) }
     if not driver.route.entries.is_empty() {
-      @sizes.add_amount(0, room.route_size(name, driver.route))
+      @sizes.add_amount(routes_with_stops, room.route_size(name, driver.route))
     }
   }
 }
@@ -117,8 +119,8 @@ pub fn State.count_awaited(self) -> Int { @drivers.all_by(it => it.waiting_since
 
 fn State.load(self) -> Load {
   Load {
-    stops_and_reports: @drivers.sum_by(it => it.sizes, 0) + @reports.total_size(),
-    empty_routes: @drivers.size() - @drivers.count_by(it => it.sizes, 0),
+    stops_and_reports: @drivers.sum_by(it => it.sizes, routes_with_stops) + @reports.total_size(),
+    empty_routes: @drivers.size() - @drivers.count_by(it => it.sizes, routes_with_stops),
   }
 }
 
