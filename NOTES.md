@@ -15,7 +15,7 @@
 ## Other rules
 
 ### Stops
-- A driver's or a stop's name has 1 to 64 bytes, and an address 1 to 500. Names are compared exactly, and a stop's name only has to be unique on its route.
+- Names are compared exactly, and a stop's name only has to be unique on its route.
 - Drivers aren't registered. A change for a misspelled name is accepted, and that driver is then reported as silent.
 - An `add` whose `before` is unknown gets `unknown_place`, whatever else is wrong with it.
 - A stop that's being canceled keeps its first cancellation, even if it's delivered. Canceling it again succeeds, and `clear` doesn't count it. It can't be moved, or named in `before`.
@@ -42,8 +42,7 @@
 - On a full disk, new stops are refused first. Other changes then draw on a small reserve, so a large route or a busy fleet soon gets `not_saved` and `try_later` too.
 
 ### Memory
-- New stops get `not_saved` once the stops and reports take a quarter of the memory limit (`STET_MEMORY`, or else the machine's), to leave room for sending the stops that were accepted. That goes by an estimate of their size, so room comes back as soon as a stop leaves the record or a report is dismissed.
-- 32 MiB holds about 44,000 stops with addresses of 40 bytes, or over 100,000 in routes of 10 to 16 such stops. A route of 17 to 20, or of very short stops, counts for the room that it takes once it's sent, which can be three times as much as before.
-- Reports may go beyond that quarter until the relay really uses 40% of the limit, which comes sooner after a day's work, or the stops and reports are estimated at 35%. Then a new one gets `try_later` if 500 are waiting. That leaves room for sending routes and listing reports.
-- A driver's name is never retired. An empty route keeps a small row, so that its update numbers never go back. Once the relay really uses half of its memory limit, each of those rows takes 100 bytes from the room for stops, so in 32 MiB about 13,000 of them can use up the spare fifth in rule 9.
-- A connected van takes memory too: 70 to 200 KB with a route of 100 stops, which doesn't count toward that quarter. If there isn't enough for the whole fleet, connections are refused, reset or told `try_later`.
+- 32 MiB holds over 100,000 stops with addresses of 40 bytes if they're in routes of 10 to 16, but only about 44,000 in routes of 17 to 20. Such a route, or one of very short stops, counts for the room that it takes once it's sent, which can be three times as much as before.
+- Reports may go beyond the quarter of the memory limit at which new stops end, until the relay really uses 40% of it, which comes sooner after a day's work, or the stops and reports are estimated at 35%. Then a new one gets `try_later` if 500 are waiting. That leaves room for sending routes and listing reports.
+- An empty route keeps a small row, so that its update numbers never go back. Once the relay really uses half of its memory limit, each of those rows takes 100 bytes from the room for stops, so in 32 MiB about 13,000 of them can use up the spare fifth in rule 9.
+- A connected van takes memory too: 70 to 200 KB with a route of 100 stops, which doesn't count toward the quarter. If there isn't enough for the whole fleet, connections are refused, reset or told `try_later`.

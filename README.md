@@ -1,26 +1,73 @@
 # Driver route update relay
-Relays dispatchers' route changes to drivers' handhelds, over links that drop and stall. Changes that pile up for a driver merge into one update, which is retried until it's answered. A stop that a driver may have stays on the record until the handheld returns the receipt for its cancellation. Drivers report stops as delivered or failed, and dispatchers read those reports.
+Dispatchers at a delivery company keep adding, reordering and canceling stops while the vans are out. This relay carries those changes to the drivers' handhelds, over links that drop and stall. Changes that pile up for a driver merge into one update, which is sent until it's answered, and dispatchers are told of any driver who stays silent. Drivers report each stop as delivered or failed, and dispatchers read those reports.
+
+The relay keeps a record of each driver's route. A stop that the driver may have stays on that record until the handheld returns a receipt for its cancellation, so no van is left with a stop that the dispatchers believe is gone.
+
+## Trying it
+Build the relay and start it. It keeps its data in a new folder named data, and Ctrl-C stops it.
 
     stet build
     tmp/main --dispatchers 127.0.0.1:7001 --handhelds 127.0.0.1:7002
 
-`--data FOLDER` says where the routes and reports are kept (data by default), and `--silent-after 90s` how long a driver may owe an answer before dispatchers are told (2m by default). SIGTERM or Ctrl-C stops the relay. Each change is on disk before it's confirmed or sent, so the next run carries on with whatever is owed, even after a crash. There's no sign-in, so keep both addresses on a private network.
-
-An older relay's data opens as it is, with any reports and their numbers. That relay may not open it afterward, so keep a copy if you may go back.
-
-To try it, play a dispatcher and a handheld from bash:
+Paste the following into bash in another terminal. It plays a dispatcher and Ann's handheld, and takes one stop through its day. The lines that begin with `#>` show what a fresh relay replies, though your report will have another time.
 
     exec 3<>/dev/tcp/127.0.0.1/7001 4<>/dev/tcp/127.0.0.1/7002
-    echo '{"type":"add","driver":"ann","stop":"s1","address":"1 Elm St"}' >&3; head -1 <&3
-    echo '{"type":"hello","driver":"ann"}' >&4; head -1 <&4
-    echo '{"type":"ack","update":1}' >&4
-    echo '{"type":"cancel","driver":"ann","stop":"s1"}' >&3; head -1 <&3; head -1 <&4
-    echo '{"type":"ack","update":2}' >&4
-    echo '{"type":"receipt","stop":"s1","cancellation":2}' >&4; sleep 1
-    echo '{"type":"show","driver":"ann"}' >&3; head -1 <&3
+    desk() { echo "$1" >&3; read -r line <&3; echo "$line"; }
+    van() { echo "$1" >&4; }
+    hear() { read -r line <&4; echo "$line"; }
+
+    # The dispatcher adds a stop. The handheld connects, gets it and acknowledges it.
+    desk '{"type":"add","driver":"ann","stop":"s1","address":"1 Elm St"}'
+    #> {"type":"ok"}
+    van '{"type":"hello","driver":"ann"}'; hear; van '{"type":"ack","update":1}'
+    #> {"type":"update","update":1,"stops":[{"id":"s1","address":"1 Elm St"}],"cancellations":[]}
+
+    # Ann delivers it, so her next update no longer lists it.
+    van '{"type":"report","stop":"s1","update":1,"outcome":"delivered"}'; hear
+    #> {"type":"noted","stop":"s1","update":1,"outcome":"delivered","result":"recorded"}
+    hear; van '{"type":"ack","update":2}'
+    #> {"type":"update","update":2,"stops":[],"cancellations":[]}
+
+    # The dispatcher reads her report, dismisses it, and clears her delivered stops.
+    desk '{"type":"reports"}'
+    #> {"type":"reports","reports":[{"report":1,"driver":"ann","stop":"s1","address":"1 Elm St","outcome":"delivered","at":"2027-01-07T09:30:00.123Z","while_canceling":false}]}
+    desk '{"type":"dismiss","through":1}'
+    #> {"type":"ok"}
+    desk '{"type":"clear","driver":"ann"}'
+    #> {"type":"cleared","count":1}
+
+    # The handheld gets the cancellation and returns its receipt, which empties the route.
+    hear; van '{"type":"ack","update":3}'; van '{"type":"receipt","stop":"s1","cancellation":3}'
+    #> {"type":"update","update":3,"stops":[],"cancellations":[{"stop":"s1","cancellation":3}]}
+    sleep 1; desk '{"type":"show","driver":"ann"}'
+    #> {"type":"route","driver":"ann","settled":true,"stops":[]}
+
+**Dispatchers should clear each route before the handhelds are switched off for the day.** A cleared stop keeps its name, and its room on the route, until its receipt comes. Until then that name can't be used for tomorrow's stop, and a driver whose handheld is off becomes silent.
+
+## Running it
+There's no sign-in, so keep both addresses on a private network. `--data FOLDER` says where the routes and reports are kept (data by default), and only the user who runs the relay can read them. `--silent-after 90s` says how long a driver may owe an answer before dispatchers are told (2m by default).
+
+SIGTERM or Ctrl-C stops the relay. Each change is on disk before it's confirmed or sent, so the next run carries on with whatever is owed, even after a crash. An older relay's data opens as it is, with any reports and their numbers. That relay may not open it afterward, so keep a copy if you may go back.
+
+| Exit code | What it means |
+|-|-|
+| 0 | The relay stopped cleanly. Its log says how many drivers are still owed updates. |
+| 1 | It failed for a reason that has no code of its own, such as a port that's in use. |
+| 2 | An option or a setting isn't valid. |
+| 3 | Another relay is using the data folder. |
+| 4 | The data is damaged. |
+| 101, 102 or 143 | Stet's runtime ended it, after a bug, for lack of memory, or because the shutdown interrupted a write. |
+
+The environment variable `STET_MEMORY` sets the relay's memory limit, as in `STET_MEMORY=2G`. Without it, the limit is the container's, or else all of the machine's memory. New stops get `not_saved` once the stops and reports take an estimated quarter of the limit, which leaves room for sending the stops that were accepted. So 32 MiB holds about 44,000 stops with addresses of 40 bytes. Room comes back as soon as a stop leaves the record or a report is dismissed. NOTES.md has the finer points.
+
+Keep these limits in mind too:
+- **The limit on open files caps the fleet.** A hard limit of 1,024 allows 352 vans, and the next one's connection is closed with no message. The log says how far to raise `ulimit -Hn`.
+- **Don't move or swap the data folder while the relay is running.** Some changes would still get `ok`, and go to the old folder.
+- **A data file that's cut short after a crash opens without its last confirmed changes.** After a clean stop, the same damage is refused with exit code 4.
+- **A driver's name is never retired.** Each one keeps a little memory for good, so a fleet that keeps making up new names will in the end have less room for stops.
 
 ## Messages
-Each message is one line of JSON over TCP, and its `type` says what it is. A message that can't be read gets an `error` with the code `bad_message`, and ends its connection.
+Each message is one line of JSON over TCP, and its `type` says what it is. A message that can't be read gets an `error` with the code `bad_message`, and ends its connection. A driver's or a stop's name has 1 to 64 bytes, and an address 1 to 500.
 
 ### Dispatchers
 | Type | Fields | What it does |
@@ -34,7 +81,23 @@ Each message is one line of JSON over TCP, and its `type` says what it is. A mes
 | `reports` | maybe `after` (0 by default) | Replies with the first 500 `reports` numbered above that, in order. Each has `report` (its number), `driver`, `stop`, `address`, `outcome`, any `note`, `at` (when it was recorded) and `while_canceling` |
 | `dismiss` | `through` | Discards the reports numbered up to that. They outlast their stops, and take memory until they're dismissed |
 
-The other requests get `{"type":"ok"}`, or an `error` with a `message` and a `code`: `duplicate_stop`, `still_canceling`, `already_delivered`, `unknown_stop`, `unknown_place`, `route_full`, `unknown_report` (for a number that hasn't been given yet), `not_saved` or `maybe_saved`. A `clear` can get the last two as well. With no reply, the change may still be on its way, so it can yet be made after a `show` that lacks it.
+A route is *settled* once its driver has confirmed all of it. A stop is *planned* unless it has been reported or is being canceled.
+
+The requests with no reply of their own get `{"type":"ok"}`. One that fails gets an `error`, with a `message` and one of these as its `code`:
+
+| Code | When |
+|-|-|
+| `duplicate_stop` | An `add` names a stop that's already planned, or that failed at another address |
+| `still_canceling` | An `add` names a stop that's being canceled at another address |
+| `already_delivered` | An `add` names a delivered stop that's still on the record |
+| `route_full` | An `add` of a new stop finds 1,000 on the record, counting those that are reported or being canceled |
+| `unknown_stop` | A `move` names a stop that isn't planned, or a `cancel` one that isn't on the record |
+| `unknown_place` | `before` names a stop that isn't planned |
+| `unknown_report` | A `dismiss` names a number that hasn't been given yet |
+| `not_saved` | The change wasn't made, because memory is short or the disk is full or failing |
+| `maybe_saved` | The change may have been made (see below) |
+
+With no reply, the change may still be on its way, so it can yet be made after a `show` that lacks it.
 
 `maybe_saved` means that a save was cut short, usually by a failing disk:
 - **After a change to a route,** ask for `show`. If it has no `uncertain` field, it tells what happened.
@@ -70,61 +133,28 @@ A handheld reports a stop as `delivered` or `failed`, with the latest update in 
 A reported stop is finished. It keeps its place in `show`, but updates no longer list it, and it can't be moved or named in `before`. It leaves the record only by `cancel` or `clear`, and then the receipt. A stop that's being canceled can be reported too, and stays `canceling`. A report is neither an ack nor a receipt.
 
 ## What's proved
-The proofs take the store's word that it saves and indexes rows correctly. They say what each change does, and when it may be made. It's only tested that the relay does carry out each message, and that its replies and updates say what these rules worked out. Nor is it proved that a change can be saved: one that the rules allow may still get `not_saved` or `try_later`.
+`stet prove` shows that the following hold for every input. The proofs trust Stet's store to save and find its rows correctly. They don't promise that a change can be saved, so one that's allowed may still get `not_saved` or `try_later`.
 
-Of one route's record (src/routes.stet), on which a stop is *planned* unless it's finished or being canceled:
-- Every stop in an update is recorded as having gone out. Nothing but a receipt takes such a stop off the record, and nothing changes its address.
-- A receipt removes a stop exactly when it names that stop's current cancellation, and that cancellation has been sent. A new cancellation's number is above that of every update so far, so an old receipt can't confirm it.
-- A route refuses a change in exactly these cases, and is then left as it was:
-  - `add`, if the stop is already planned, delivered or on the record at another address, or if it's new and the route has 1,000 stops.
-  - `move`, if the stop isn't planned.
-  - `add` or `move`, if `before` names a stop that isn't planned.
-  - `cancel`, if the stop isn't on the record.
-- An added or moved stop goes where it was asked for, and the other stops keep their order. A route never grows beyond 1,000 stops, counting those that are finished or being canceled.
-- Canceling a stop that went out leaves a cancellation. Canceling one that didn't removes it.
-- `clear` cancels exactly the stops that show as `delivered`, and counts them. Every other stop keeps its status and its place. With a count of 0, nothing changes.
-- An update has exactly the planned stops, in their order, and exactly the unconfirmed cancellations. It lists no finished stop. However many changes it carries, they take one number, and a retry with nothing new keeps that number.
-- A route is settled exactly when its latest update is acknowledged and listed just its planned stops, in their order, with no change since and no receipt missing.
-- A report's result is as in the table above. A recorded one changes only its stop's outcome, and any other changes nothing. Nothing else gives a stop an outcome.
-- No report counts for a stop if its update is from before that stop joined the record, so it can't finish a later stop with the same name. That leaves out stops that an older relay saved (see NOTES.md).
-
-Of every change to the saved routes and reports, whatever code makes it (src/state.stet, src/saved_rules.stet, src/reports.stet and src/main.stet):
-- A stop leaves a saved route only by the receipt for its cancellation, or by a cancel before it went out. A route's update numbers never go back, and a change touches one driver's route alone.
-- A driver has a `waiting_since` exactly when their route isn't settled, and only an ack or a receipt starts that wait again.
-- The search for silent drivers finds exactly those whose `waiting_since` is at least a given time ago, or over a minute in the future.
-- A delivered stop stays delivered for as long as it's on the record.
-- A recorded report is saved once, under the next number, in the change that finishes its stop. It has the handheld's outcome and note, the stop's address, and whether the stop was being canceled. No number is skipped or reused.
-- A saved report is never altered, and is discarded only by a dispatcher's `dismiss` through its number or a later one. A dispatcher's change to a route, such as a `clear`, leaves the reports as they were.
-- A `dismiss` changes no route, and discards nothing if its number hasn't been given yet.
-
-Of the rules for timing (src/pacing.stet and src/silence.stet). It's only tested that the relay follows them, and gives them the right times:
-- Whenever a route isn't settled, an update falls due: at once on a new connection, and otherwise within a minute of the last one. While an update has no ack, the next on that connection is due no sooner than 5 seconds after it. Nor is it due before a link of 300 bytes a second or more could have carried that update's line, unless that takes over a minute.
-- The wait for a driver doesn't start again until their oldest unanswered update has both its ack and its receipts.
-
-Of the connections (src/dispatchers.stet, src/handhelds.stet and src/main.stet):
-- A dispatcher's change gets `ok` or `cleared` only after a save has succeeded. The same goes for each update or `noted` that a handheld is sent. The count, the update or the result comes from that save.
-- A save keeps all that its change did to the route.
-- A stop is added, moved, canceled or cleared only by a dispatcher's request of that kind, with the values in it, on the route that it names. Each such request makes at most one save.
-- An ack, a receipt or a report is recorded only from a handheld's message of that kind, with the values in it. A handheld's connection changes just one driver's route. That it's the driver in its `hello` is only tested.
+- **No stop is lost.** One that may have reached its driver stays on the record, with its address, until the handheld returns the receipt for that very cancellation. One that's canceled before it went out just vanishes.
+- **A route changes as it was asked to.** It refuses an `add`, a `move` or a `cancel` in just the cases above, and is then left as it was. A stop goes where it was put, and the others keep their order. A `clear` cancels and counts just the delivered stops, in one save.
+- **An update has the whole route.** It lists just the planned stops, in their order, and the cancellations that have no receipt. A route is settled exactly when its latest update is acknowledged, no change is waiting to be sent and no receipt is missing.
+- **Reports are kept faithfully.** Each gets the result in the table above, and a delivered stop stays delivered. A recorded report is saved once, under the next number, and stays unaltered until it's dismissed. It can't finish a later stop with the same name, apart from some stops that an older relay saved (see NOTES.md).
+- **Saving comes first.** No change is confirmed, no update is sent and no report is noted until its save has succeeded.
+- **Each side keeps to its own part.** Only a dispatcher's request adds, moves, cancels or clears a stop, and only on the route that it names. Only a handheld's message acknowledges, confirms or reports one, and each connection changes just one driver's route.
+- **The rule for retries never gives up.** While anything is owed, it makes an update due at once on a new connection, and otherwise within a minute. While an update has no ack, the next on that connection isn't due before a link of 300 bytes a second could have carried it, unless that takes over a minute.
+- **Dispatchers' changes can't hide a silent driver.** A driver's wait lasts for as long as their route isn't settled, and only an ack or a receipt starts it again. The search for silent drivers finds everyone who has waited too long.
 
 ## What's only tested
-- The exact retry times, when the wait for a driver does start again, and that a handheld ends up with the planned route, against a plain model over a link that loses and repeats messages and reconnects (src/model.tests).
-- By running the whole program on a simulated network (src/main.tests): reading and writing the messages, what `show` reports, which refusal a request gets, sending an update when it falls due, telling watchers after `--silent-after`, even if the clock is set back, and that a stuck van holds up nobody.
-- That a slow link gets a cancellation straight after its route, and the waits between copies of a large update (src/slow_links.tests).
-- That `reports` lists each saved report once, in order and with its time, and that a `dismiss` leaves none of those that it names (src/reporting.tests).
-- That a `clear` replies with its count, that its stops go once the handheld answers, and that dispatchers who clear at once count each stop once (src/clearing.tests).
-- That idle vans add no work to any kind of message (src/idling.tests), and that 1,000 of them don't slow reports on the built relay (slow/idle.stet).
-- That an older relay's data opens, with its reports' numbers, and which reports count for its stops (src/upgrade.tests).
-- Which of a driver's connections is served, in every order of their hellos (src/links.tests).
-- The limits on sizes, stalled lines and blocked writes (src/limits.tests).
-- That what's owed, reported or cleared outlasts a shutdown, a crash, a power failure or a bad disk, and what can still be done on a full one (src/recovery.tests).
-- That `show` is uncertain whenever a restart could make an answered change that it lacks, for each kind of change and wherever the disk fails, and when that ends (src/uncertain.tests).
-- The built program, with 200 vans, the largest route, a restart and full memory (test/fleet.stet), and, for four shapes of route, that the stops that it accepts before its memory is full can all be delivered (test/memory.stet).
-- That a relay which has been filled and emptied takes its stops again (test/room.stet), for five shapes of route and three ways of emptying them (slow/room.stet), and for four days of 250 vans (slow/days.stet).
-- That routes still go out, and reports can be listed and dismissed, once reports have taken all the memory that they may (test/backlog.stet), even after a day's work (slow/backlog.stet).
-- That a full route can be cleared, and so can the largest one while new stops are refused for lack of memory (test/clearing.stet).
+The proofs cover the rules above, and tests cover the rest of the job. Most of them run the whole relay on a simulated network, disk and clock, and some run the built program. They check these things:
 
-`stet test --scripts` leaves out the scripts in slow/, which take minutes. Run one from an empty folder, as in `PROGRAM=$PROJECT/tmp/main PORT=7001 stet run $PROJECT/slow/days.stet`.
+- The relay reads and carries out each message, for the right driver, and its replies and updates say what the rules worked out. That includes which code a refusal gets, what `show` and `reports` list, and that a `dismiss` leaves none of the reports that it names.
+- Updates go out when they're due, with the waits above, on the driver's newest connection. A handheld ends up with the planned route, even if its link is slow, or loses and repeats messages.
+- Watchers are told of silent drivers on time, even if the clock is set back.
+- A stuck or idle van holds up nobody, and dispatchers who act at once don't disturb each other.
+- What's owed, reported or cleared outlasts a shutdown, a crash, a power failure or a bad disk, and `show` says when it's uncertain. An older relay's data opens.
+- A relay whose memory is full can still deliver the stops that it accepted, and gets its room back once it's emptied.
+- The limits on sizes and stalled lines hold, the data is private, and the exit codes 0 to 4 are as listed.
 
-## What's checked at run time
-Names, addresses and notes are checked for size as they're read. A route that's read from disk is checked for a repeated stop, for impossible update numbers, and for an outcome on a stop that never went out. Saving a report checks that no other has its number. The rules about changes are proved, so they aren't checked again.
+A few things are checked as the relay runs. It checks the sizes of names, addresses and notes as it reads them, that a route from the disk is consistent, and that a new report's number is unused.
+
+`stet test --scripts` runs the tests, apart from the scripts in slow/, which take minutes. Run one of those from an empty folder, as in `PROGRAM=$PROJECT/tmp/main PORT=7001 stet run $PROJECT/slow/days.stet`.
