@@ -4,7 +4,7 @@
 import tasks
 import ./support/clients { Client, about, add_request, cancel_request, settle, take_update }
 import ./support/filling { Shape, fill_memory, plan_route }
-import ./support/relays { Relay, memory_limit }
+import ./support/relays { Relay }
 
 const van_count = 200
 const stops_each = 10
@@ -38,7 +38,7 @@ fn settle_after_restart(stuck_driver: Str) {
 // Once new stops are refused, a van can still be sent its update, and confirm it.
 fn settle_in_full_memory() {
   // The runtime asks for a limit of at least eight times the size of the program.
-  relay = Relay.start(memory: 2 * memory_limit)
+  relay = Relay.start(memory: "64M")
   plan_then_cancel(relay, "late")
   _ = tasks.map_index(8, n => fill_memory(relay, "filler-{n}", Shape.of_largest_stops(stops_each)))
   Client.new(relay.dispatchers).request(cancel_request("late", "1"))

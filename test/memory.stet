@@ -3,7 +3,7 @@
 import tasks
 import ./support/clients { settle, take_update }
 import ./support/filling { Accepted, Shape, fill_memory }
-import ./support/relays { Relay, memory_limit }
+import ./support/relays { Relay, memory_limit, memory_limit_bytes }
 
 // Takes the route and acknowledges it. This fails only if the link does.
 fn collect(relay: Relay, route: Accepted) {
@@ -19,7 +19,7 @@ fn fill_then_deliver(shape: Shape) {
   relay = Relay.start(memory: memory_limit)
   routes = tasks.map_index(8, n => fill_memory(relay, "desk-{n}", shape)).join([])
   accepted_bytes = routes.sum(route => route.stops) * (64 + shape.address_size)
-  if accepted_bytes < memory_limit / 16 { panic("stops were refused far too soon") }
+  if accepted_bytes < memory_limit_bytes / 16 { panic("stops were refused far too soon") }
 
   // Vans that all connect at once may lose their links for lack of memory, but not their routes.
   _ = tasks.map(routes, max_tasks: 32, route => collect(relay, route) catch _ {})

@@ -1,6 +1,6 @@
 // Plans routes of a given shape on the built relay, even until its memory is full.
 import ./clients { Client, add_request }
-import ./relays { Relay, memory_limit }
+import ./relays { Relay, memory_limit_bytes }
 
 pub data Shape { stops: Int, address_size: Int, name_size: Int = 64 }
 
@@ -24,7 +24,7 @@ pub data Accepted { driver: Text, stops: Int }
 // Plans routes of that shape until a stop is refused.
 pub fn fill_memory(relay: Relay, prefix: Str, shape: Shape) -> List<Accepted> {
   var desk = Client.new(relay.dispatchers), routes = List<Accepted>()
-  for n in 0..memory_limit / (shape.name_size + shape.address_size) / shape.stops {
+  for n in 0..memory_limit_bytes / (shape.name_size + shape.address_size) / shape.stops {
     driver = "{prefix}-{n}"
     for stops in 0..shape.stops {
       desk.send(shape.add_stop_request(driver, stops))

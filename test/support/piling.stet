@@ -4,7 +4,7 @@ import tasks
 import ./clients { Client, settle, take_update }
 import ./driving { clear_route, deliver_route, dismiss, expect_recorded, plan_days_route, report }
 import ./filling { Shape, fill_memory, plan_route }
-import ./relays { Relay, memory_limit }
+import ./relays { Relay, memory_limit, memory_limit_bytes }
 
 const unlucky_route = Shape.of_largest_stops(10)
 
@@ -13,7 +13,7 @@ const unlucky_route = Shape.of_largest_stops(10)
 fn pile_up_reports(relay: Relay, driver: Str) -> Int {
   var desk = Client.new(relay.dispatchers), recorded = 0
   note = "x".repeat(200)
-  while recorded < memory_limit / 500 {
+  while recorded < memory_limit_bytes / 500 {
     (link, update) = take_update(relay, driver)
     var van = link
     number = update.at("update").int()

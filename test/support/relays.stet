@@ -7,8 +7,9 @@ import streams
 import system
 import unix
 
-// In bytes. Scripts that fill the relay's memory give it this much.
-pub const memory_limit = 32 << 20
+// Scripts that fill the relay's memory give it this much.
+pub const memory_limit: Literal = "32M"
+pub const memory_limit_bytes = 32 << 20
 
 pub type Relay {
   pub readonly dispatchers: net.Port,
@@ -37,12 +38,12 @@ pub fn command(
   exec.any_program(program, addresses + options)
 }
 
-// Returns once the relay is listening. `memory` is its limit in bytes, if it's to have one.
-pub fn Relay.start(memory: Int? = none, log: exec.Stdio = :inherit) -> Relay {
+// Returns once the relay is listening. `memory` is its limit, if it's to have one.
+pub fn Relay.start(memory: Literal? = none, log: exec.Stdio = :inherit) -> Relay {
   (dispatchers, handhelds) = (free_port(0), free_port(1))
   var options = exec.Start { output: :pipe, error: log }
-  if memory is some(bytes) {
-    options.settings.push(exec.EnvVar { name: "STET_MEMORY", value: system.any_setting("{bytes}") })
+  if memory is some(limit) {
+    options.settings.push(exec.EnvVar { name: "STET_MEMORY", value: "{limit}" })
   }
 
   :started(process) =
